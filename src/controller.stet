@@ -1,0 +1,156 @@
+// The controller. It knows the cores only by pulsing them, and by a thermometer.
+import ./loom { Weave, stands_for }
+import ./memory { agree_outside, holds }
+import ./plane { Drive, Plane, Temperature, suits, threshold }
+import ./shmoo { Level, Setting, Shmoo }
+import ./tuning { Middle, find_middle, is_clear }
+
+// The safety allowance, in milliamps: the least margin with which the memory is driven.
+pub const allowance = 40
+
+// A change of 5 °C since the last sweep moves the thresholds by half of the allowance.
+pub const max_drift = 50
+
+pub type Minutes = Int where it >= 1
+
+// Why a sweep was made.
+pub type Cause = schedule | drift
+
+// Why the memory isn't being driven.
+pub type Stop = not_swept | nothing_passes | too_narrow(Middle)
+
+pub type State = driving(Middle) | stopped(Stop)
+
+pub data Sweep { cause: Cause, shmoo: Shmoo, state: State }
+
+// Whether every core would work at this temperature, even if both currents were off by `spare`.
+pub spec fn has_margin(cores: Plane, temperature: Temperature, drive: Drive, spare: Int) -> Bool {
+  every grade in cores.grades { suits(drive, threshold(grade, temperature), spare) }
+}
+
+pub type Controller {
+  pub readonly store: Plane,
+  pub readonly patch: Plane,
+  pub readonly state: State,
+  pub readonly swept_at: Temperature,
+  pub readonly period: Minutes,
+}
+  claim stands_for(@patch, @store)
+
+  // It only drives with currents that had the whole allowance at the last sweep, and only while the
+  // temperature is still close to what it was then.
+  claim if @state is :driving(middle) {
+    has_margin(@store, @swept_at, middle.setting.drive(), allowance)
+      and (@store.temperature - @swept_at).abs() < max_drift
+  }
+
+pub fn Controller.new(take weave: Weave, period: Minutes) -> Controller {
+  proved require stands_for(weave.patch, weave.store)
+  claim identical(result.store, old weave.store)
+
+  Weave { store, patch } = take weave
+  Controller { swept_at: store.temperature, store, patch, state: :stopped(:not_swept), period }
+}
+
+// Brings both planes to this minute's temperature, and sweeps and retunes if that's due.
+pub fn Controller.tick(edit self, minute: Size, temperature: Temperature) -> Sweep? {
+  claim @store.bits == old @store.bits and @store.temperature == temperature
+  claim (result is not none)
+    == (minute % @period == 0 or (temperature - old @swept_at).abs() >= max_drift)
+  claim if result is some(sweep) {
+    @state == sweep.state and is_called_for(sweep.state, sweep.shmoo) and every setting: Setting {
+      sweep.shmoo.passes(setting) == @patch.works_with(setting.drive())
+    }
+  } else {
+    @state == old @state
+  }
+
+  @store.set_temperature(temperature)
+  @patch.set_temperature(temperature)
+  cause = try sweep_cause(minute, @period, temperature - @swept_at)
+
+  plot = shmoo.sweep(edit @patch)
+  @state = decide(plot)
+  @swept_at = temperature
+  proof margin_carries_over(plot, @state, @patch, @store)
+  Sweep { cause, shmoo: plot, state: @state }
+}
+
+// The margin that a plot shows for the patch is one that the store really has. The square's upper
+// corner disturbs no core, and its lower corner still switches them all.
+proof fn margin_carries_over(plot: Shmoo, state: State, patch: Plane, store: Plane) {
+  require stands_for(patch, store), is_called_for(state, plot)
+  require every setting: Setting { plot.passes(setting) == patch.works_with(setting.drive()) }
+  claim if state is :driving(middle) {
+    has_margin(store, patch.temperature, middle.setting.drive(), allowance)
+  }
+
+  if state is :driving(Middle { setting, reach }) {
+    upper = Setting { row: setting.row + reach, column: setting.column + reach }
+    lower = Setting { row: setting.row - reach, column: setting.column - reach }
+    prove plot.passes(upper) and plot.passes(lower)
+    prove suits(upper.drive(), threshold(patch.grades[0], patch.temperature), 0)
+    prove suits(lower.drive(), threshold(patch.grades[1], patch.temperature), 0)
+  }
+}
+
+fn sweep_cause(minute: Size, period: Minutes, drift: Int) -> Cause? {
+  if minute % period == 0 { :schedule } else if drift.abs() >= max_drift { :drift } else { none }
+}
+
+spec fn is_widest(plot: Shmoo, middle: Middle) -> Bool {
+  is_clear(plot, middle.setting, middle.reach) and every other: Setting, reach: Level {
+    if is_clear(plot, other, reach) { reach <= middle.reach }
+  }
+}
+
+// Whether a state, and the reason that it gives, is the right one for a plot.
+pub spec fn is_called_for(state: State, plot: Shmoo) -> Bool {
+  match state {
+    :driving(middle) => is_widest(plot, middle) and middle.margin() >= allowance
+    :stopped(:too_narrow(middle)) => is_widest(plot, middle) and middle.margin() < allowance
+    :stopped(:nothing_passes) => every setting: Setting { not plot.passes(setting) }
+    :stopped(:not_swept) => false
+  }
+}
+
+pub fn decide(plot: Shmoo) -> State {
+  claim is_called_for(result, plot)
+
+  middle = find_middle(plot) else return :stopped(:nothing_passes)
+  if middle.margin() >= allowance { :driving(middle) } else { :stopped(:too_narrow(middle)) }
+}
+
+pub fn Controller.read(edit self, address: Size, size: Size) -> List<u8> fails Stop {
+  require 8 * (address + size) <= @store.bits.size
+  claim @store.bits == old @store.bits and @state == old @state
+  claim fails == (@state is :stopped(_))
+  claim if succeeds { result.size == size and holds(@store.bits, address, result) }
+  claim if old @state is :stopped(_) { Plane.pulse never called }
+
+  drive = @drive()
+  memory.read(edit @store, address, size, drive)
+}
+
+pub fn Controller.write(edit self, address: Size, bytes: [u8]) fails Stop {
+  require 8 * (address + bytes.size) <= @store.bits.size
+  claim agree_outside(@store.bits, old @store.bits, address, bytes.size) and @state == old @state
+  claim fails == (@state is :stopped(_))
+  claim if succeeds { holds(@store.bits, address, bytes) } else { @store.bits == old @store.bits }
+  claim if old @state is :stopped(_) { Plane.pulse never called }
+
+  drive = @drive()
+  memory.write(edit @store, address, bytes, drive)
+}
+
+fn Controller.drive(self) -> Drive fails Stop {
+  // Whatever the weather has done since the sweep, half of the allowance is left.
+  claim if succeeds {
+    has_margin(@store, @store.temperature, result, allowance / 2)
+  }
+
+  match @state {
+    :driving(middle) => middle.setting.drive()
+    :stopped(reason) => fail reason
+  }
+}

@@ -1,0 +1,82 @@
+const line = "dust in a bar of light"
+
+// A controller that has stored the line at 20 °C, and sweeps every half hour.
+fn loaded() -> Controller {
+  var controller = Controller(loom.weave(1, line.size), 30)
+  _ = controller.tick(0, 200)
+  controller.write(0, line)
+  controller
+}
+
+fn row_current(controller: Controller) -> Int? {
+  if controller.state is :driving(middle) { middle.setting.drive().row } else { none }
+}
+
+test "nothing is driven before the first sweep" {
+  var controller = Controller(loom.weave(1, 1), 30)
+  expect controller.write(0, "a") fails :not_swept
+  expect controller.read(0, 1) fails :not_swept
+}
+
+test "it sweeps on schedule, and early once the temperature has moved 5 °C either way" {
+  var controller = loaded()
+  expect controller.tick(1, 249) is none
+  expect controller.tick(2, 151) is none
+  expect controller.tick(3, 250)?.cause == :drift
+  expect controller.tick(4, 200)?.cause == :drift
+  expect controller.tick(29, 200) is none
+  expect controller.tick(30, 200)?.cause == :schedule
+}
+
+test "the currents fall as the attic warms" {
+  var controller = loaded()
+  expect row_current(controller) == 290
+  _ = controller.tick(30, 450)
+  expect row_current(controller) == 220
+  expect controller.read(0, line.size) == line.bytes
+}
+
+test "it stops in the heat, says why, and starts again with the poem intact" {
+  var controller = loaded()
+  _ = controller.tick(1, 650)
+  expect controller.read(0, 1) fails :too_narrow(Middle { reach: 3, .. })
+  _ = controller.tick(2, 1000)
+  expect controller.write(0, "x") fails :nothing_passes
+  _ = controller.tick(3, 300)
+  expect controller.read(0, line.size) == line.bytes
+}
+
+fn square_of_passes(side: Int) -> Shmoo {
+  var points = [false; 32 * 32]
+  for point in 0..points.size { points[point] = point / 32 < side and point % 32 < side }
+  Shmoo { points }
+}
+
+test "a margin of exactly the allowance is enough, and the next one down isn't" {
+  expect decide(square_of_passes(9)) is :driving(Middle { reach: 4, .. })
+  expect decide(square_of_passes(8)) is :stopped(:too_narrow(Middle { reach: 3, .. }))
+}
+
+type Address = Int where 0 <= it < line.size
+type Step = jump(Temperature) | creep(i8) | put(Address, u8)
+
+test "no weather and no write loses a byte" (steps: [Step; 12]) {
+  var controller = loaded(), model = copy line.bytes
+  for index, step in steps {
+    match step {
+      :jump(temperature) => _ = controller.tick(index + 1, temperature)
+      :creep(change) => {
+        _ = controller.tick(index + 1, (controller.store.temperature + change).clamp(0, 1000))
+      }
+      :put(address, byte) => if controller.state is :driving(_) {
+        controller.write(address, [byte])
+        model[address] = byte
+      }
+    }
+
+    if controller.state is :driving(_) { expect controller.read(0, line.size) == model }
+  }
+
+  _ = controller.tick(30, 200)
+  expect controller.read(0, line.size) == model
+}
