@@ -1,0 +1,63 @@
+// Runs a day in the attic. The poem is stored at dawn, and read back every minute.
+import ./controller { Controller, Minutes, Stop, Sweep }
+import ./loom { Weave, stands_for }
+import ./memory { holds }
+import ./plane { Temperature }
+import ./weather { Minute, Weather, day_minutes }
+
+pub type Ending =
+  | never_stored(Stop)         // There was too little margin at dawn.
+  | out_of_reach(Stop)         // The controller had stopped when the day ended.
+  | intact(List<u8>)           // This is the last reading.
+  | damaged(Minute, List<u8>)  // This is the first reading that was wrong.
+
+pub data Outcome { ending: Ending, sweeps: Size = 0, readings: Size = 0, skipped: Size = 0 }
+
+pub fn run(
+  poem: [u8],
+  take weave: Weave,
+  weather: Weather,
+  period: Minutes,
+  on_sweep: fn(Minute, Temperature, Sweep),
+) -> Outcome {
+  require weave.store.bits.size >= 8 * poem.size
+  proved require stands_for(weave.patch, weave.store)
+
+  // Whatever the weather, every reading gives the poem.
+  claim result.ending is not :damaged(_, _)
+  claim if result.ending is :intact(reading) { reading == poem }
+
+  var tender = Controller(weave, period)
+  var outcome = Outcome { ending: :never_stored(:not_swept) }
+  for minute in 0..day_minutes + 1 {
+    invariant tender.store.bits.size >= 8 * poem.size
+    invariant minute == 0 or holds(tender.store.bits, 0, poem)
+
+    temperature = weather.at(minute)
+    if tender.tick(minute, temperature) is some(sweep) {
+      outcome.sweeps += 1
+      on_sweep(minute, temperature, sweep)
+    }
+
+    if minute == 0 {
+      tender.write(0, poem) catch reason {
+        return Outcome { ..outcome, ending: :never_stored(reason) }
+      }
+    }
+
+    reading = tender.read(0, poem.size) catch reason {
+      outcome.skipped += 1
+      outcome.ending = :out_of_reach(reason)
+      continue
+    }
+
+    outcome.readings += 1
+    if reading != poem {
+      return Outcome { ..outcome, ending: :damaged(minute, reading) }
+    }
+
+    outcome.ending = :intact(reading)
+  }
+
+  outcome
+}

@@ -1,0 +1,33 @@
+const verse = "slates"
+
+fn run_day(dawn: Temperature, peak: Temperature, period: Minutes, seed: Int = 1) -> Outcome {
+  run(verse, loom.weave(seed, verse.size), Weather(seed, dawn, peak), period, (_, _, _) => {})
+}
+
+test "on a mild day the poem is read every minute" {
+  expect run_day(180, 300, 120)
+    == Outcome { ending: :intact(copy verse.bytes), sweeps: 13, readings: 1441 }
+}
+
+test "on a hot day the controller sits out the afternoon" {
+  var stops = List<Int>()
+  outcome = run(verse, loom.weave(1, verse.size), Weather(1, 180, 620), 60, (minute, _, sweep) => {
+    if sweep.state is :stopped(_) { stops.push(minute) }
+  })
+
+  expect outcome.ending == :intact(copy verse.bytes)
+  expect stops.has(9 * 60) and stops.all(minute => 6 * 60 <= minute <= 12 * 60)
+  expect outcome.skipped > 0 and outcome.readings + outcome.skipped == 1441
+}
+
+test "the thermometer alone is enough to save the poem" {
+  expect run_day(0, 1000, Int.max_value(), seed: each(1, 2)).ending == :intact(copy verse.bytes)
+}
+
+test "a poem isn't stored if the dawn is already too hot" {
+  expect run_day(700, 800, 30) is Outcome { ending: :never_stored(:too_narrow(_)), sweeps: 1, .. }
+}
+
+test "a day can end before the sweep that would have found the margin again" {
+  expect run_day(575, 620, 721).ending is :out_of_reach(:too_narrow(_))
+}
