@@ -1,7 +1,7 @@
 # Notes
 
 ## Open questions about the spec
-- **Is a stop for good?** The spec says that the controller stops, and not what comes next. Cores keep their bits without power, and the patch has its own wires. So the controller goes on sweeping the patch, and drives the memory again once a sweep finds enough margin.
+- **Is a stop for good?** The spec says that the controller stops, and not what comes next. Cores keep their bits without power, and the patch has its own wires. So the controller goes on sweeping the patch, and drives the memory again once a sweep finds 10 mA more margin than the allowance.
 - **How well does the patch stand for the memory?** A random patch would miss the memory's most extreme cores. Here the hobbyist has graded the cores, and woven a match for the softest and the hardest into the patch. Both planes are at the same temperature.
 - **What if the attic warms faster than the sweeps come?** The controller has a thermometer, and sweeps early when the temperature has moved far enough to use up half of the safety allowance.
 

@@ -2,11 +2,15 @@
 import ./loom { Weave, stands_for }
 import ./memory { agree_outside, holds }
 import ./plane { Drive, Plane, Temperature, suits, threshold }
-import ./shmoo { Level, Setting, Shmoo }
+import ./shmoo { Level, Setting, Shmoo, level_milliamps }
 import ./tuning { Middle, find_middle, is_clear }
 
 // The safety allowance, in milliamps: the least margin with which the memory is driven.
 pub const allowance = 40
+
+// After a stop it takes one level more. The plot's margin wavers by a level as the thresholds slide
+// across its grid, so without this the controller would stop and start while the attic still warms.
+pub const restart_margin = allowance + level_milliamps
 
 // A change of 5 °C since the last sweep moves the thresholds by half of the allowance.
 pub const max_drift = 50
@@ -21,7 +25,13 @@ pub type Stop = not_swept | nothing_passes | too_narrow(Middle)
 
 pub type State = driving(Middle) | stopped(Stop)
 
-pub data Sweep { cause: Cause, shmoo: Shmoo, state: State }
+// The margin that the next sweep has to find for the memory to be driven.
+pub table margin_needed(state: State) -> Int {
+  :driving(_) or :stopped(:not_swept) => allowance
+  :stopped(_)                         => restart_margin
+}
+
+pub data Sweep { cause: Cause, shmoo: Shmoo, before: State, after: State }
 
 // Whether every core would work at this temperature, even if both currents were off by `spare`.
 pub spec fn has_margin(cores: Plane, temperature: Temperature, drive: Drive, spare: Int) -> Bool {
@@ -58,9 +68,12 @@ pub fn Controller.tick(edit self, minute: Size, temperature: Temperature) -> Swe
   claim (result is not none)
     == (minute % @period == 0 or (temperature - old @swept_at).abs() >= max_drift)
   claim if result is some(sweep) {
-    @state == sweep.state and is_called_for(sweep.state, sweep.shmoo) and every setting: Setting {
-      sweep.shmoo.passes(setting) == @patch.works_with(setting.drive())
-    }
+    sweep.before == old @state
+      and sweep.after == @state
+      and is_called_for(@state, sweep.shmoo, margin_needed(old @state))
+      and every setting: Setting {
+        sweep.shmoo.passes(setting) == @patch.works_with(setting.drive())
+      }
   } else {
     @state == old @state
   }
@@ -70,16 +83,17 @@ pub fn Controller.tick(edit self, minute: Size, temperature: Temperature) -> Swe
   cause = try sweep_cause(minute, @period, temperature - @swept_at)
 
   plot = shmoo.sweep(edit @patch)
-  @state = decide(plot)
+  before = @state
+  @state = decide(plot, margin_needed(before))
   @swept_at = temperature
-  proof margin_carries_over(plot, @state, @patch, @store)
-  Sweep { cause, shmoo: plot, state: @state }
+  proof margin_carries_over(plot, margin_needed(before), @state, @patch, @store)
+  Sweep { cause, shmoo: plot, before, after: @state }
 }
 
 // The margin that a plot shows for the patch is one that the store really has. The square's upper
 // corner disturbs no core, and its lower corner still switches them all.
-proof fn margin_carries_over(plot: Shmoo, state: State, patch: Plane, store: Plane) {
-  require stands_for(patch, store), is_called_for(state, plot)
+proof fn margin_carries_over(plot: Shmoo, needed: Int, state: State, patch: Plane, store: Plane) {
+  require stands_for(patch, store), is_called_for(state, plot, needed), needed >= allowance
   require every setting: Setting { plot.passes(setting) == patch.works_with(setting.drive()) }
   claim if state is :driving(middle) {
     has_margin(store, patch.temperature, middle.setting.drive(), allowance)
@@ -105,20 +119,20 @@ spec fn is_widest(plot: Shmoo, middle: Middle) -> Bool {
 }
 
 // Whether a state, and the reason that it gives, is the right one for a plot.
-pub spec fn is_called_for(state: State, plot: Shmoo) -> Bool {
+pub spec fn is_called_for(state: State, plot: Shmoo, needed: Int) -> Bool {
   match state {
-    :driving(middle) => is_widest(plot, middle) and middle.margin() >= allowance
-    :stopped(:too_narrow(middle)) => is_widest(plot, middle) and middle.margin() < allowance
+    :driving(middle) => is_widest(plot, middle) and middle.margin() >= needed
+    :stopped(:too_narrow(middle)) => is_widest(plot, middle) and middle.margin() < needed
     :stopped(:nothing_passes) => every setting: Setting { not plot.passes(setting) }
     :stopped(:not_swept) => false
   }
 }
 
-pub fn decide(plot: Shmoo) -> State {
-  claim is_called_for(result, plot)
+pub fn decide(plot: Shmoo, needed: Int) -> State {
+  claim is_called_for(result, plot, needed)
 
   middle = find_middle(plot) else return :stopped(:nothing_passes)
-  if middle.margin() >= allowance { :driving(middle) } else { :stopped(:too_narrow(middle)) }
+  if middle.margin() >= needed { :driving(middle) } else { :stopped(:too_narrow(middle)) }
 }
 
 pub fn Controller.read(edit self, address: Size, size: Size) -> List<u8> fails Stop {

@@ -53,8 +53,16 @@ fn square_of_passes(side: Int) -> Shmoo {
 }
 
 test "a margin of exactly the allowance is enough, and the next one down isn't" {
-  expect decide(square_of_passes(9)) is :driving(Middle { reach: 4, .. })
-  expect decide(square_of_passes(8)) is :stopped(:too_narrow(Middle { reach: 3, .. }))
+  expect decide(square_of_passes(9), allowance) is :driving(Middle { reach: 4, .. })
+  expect decide(square_of_passes(8), allowance) is :stopped(:too_narrow(Middle { reach: 3, .. }))
+}
+
+test "after a stop, the allowance alone isn't enough to start again" {
+  var controller = loaded()
+  expect controller.tick(30, 555)?.after is some(:driving(Middle { reach: 4, .. }))
+  expect controller.tick(60, 560)?.after is some(:stopped(:too_narrow(Middle { reach: 3, .. })))
+  expect controller.tick(90, 570)?.after is some(:stopped(:too_narrow(Middle { reach: 4, .. })))
+  expect controller.tick(120, 480)?.after is some(:driving(Middle { reach: 5, .. }))
 }
 
 type Address = Int where 0 <= it < line.size

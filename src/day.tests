@@ -12,11 +12,11 @@ test "on a mild day the poem is read every minute" {
 test "on a hot day the controller sits out the afternoon" {
   var stops = List<Int>()
   outcome = run(verse, loom.weave(1, verse.size), Weather(1, 180, 620), 60, (minute, _, sweep) => {
-    if sweep.state is :stopped(_) { stops.push(minute) }
+    if sweep.after is :stopped(_) { stops.push(minute) }
   })
 
   expect outcome.ending == :intact(copy verse.bytes)
-  expect stops.has(9 * 60) and stops.all(minute => 6 * 60 <= minute <= 12 * 60)
+  expect stops.has(9 * 60) and stops.all(minute => 6 * 60 <= minute <= 13 * 60)
   expect outcome.skipped > 0 and outcome.readings + outcome.skipped == 1441
 }
 
