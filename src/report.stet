@@ -1,0 +1,122 @@
+// Words the day's events, and draws the shmoo plots.
+import printf
+import ./controller { State, Stop, Sweep, allowance, restart_margin }
+import ./day { Outcome }
+import ./plane { Temperature }
+import ./shmoo { Setting, current_at, levels }
+import ./tuning { Middle }
+import ./weather { Minute, dawn_hour }
+
+pub const legend =
+  "Plots:  . fails   + passes   # passes, within the margin   @ the chosen currents"
+
+pub fn clock(minute: Minute) -> Text {
+  "{((dawn_hour + minute / 60) % 24).zero_pad(2)}:{(minute % 60).zero_pad(2)}"
+}
+
+pub fn degrees(temperature: Temperature) -> Text { "{temperature / 10}.{temperature % 10} °C" }
+
+pub fn sweep_line(minute: Minute, temperature: Temperature, sweep: Sweep) -> Text {
+  was_stopped = sweep.before is :stopped(:nothing_passes | :too_narrow(_))
+  verdict = match sweep.after {
+    :driving(middle) if was_stopped => "RESTARTED at {tuning_text(middle)}"
+    :driving(middle) if sweep.before is :driving(last) and last.setting != middle.setting => {
+      "retuned to {tuning_text(middle)}"
+    }
+    :driving(middle) => "driving at {tuning_text(middle)}"
+    :stopped(reason) if was_stopped => "still stopped: {stop_text(reason)}"
+    :stopped(reason) => "STOPPED: {stop_text(reason)}"
+  }
+
+  cause = match sweep.cause {
+    :schedule => ""
+    :drift => " (early sweep)"
+  }
+
+  "{clock(minute)} {degrees(temperature).pad_start(8)}  {verdict}{cause}"
+}
+
+fn tuning_text(middle: Middle) -> Text {
+  drive = middle.setting.drive()
+  "row {drive.row} mA, column {drive.column} mA, margin {middle.margin()} mA"
+}
+
+fn stop_text(reason: Stop) -> Text {
+  match reason {
+    :not_swept => "the test patch hasn't been swept"
+    :nothing_passes => "no pair of currents works on the test patch"
+    :too_narrow(middle) if middle.margin() < allowance => {
+      "margin {middle.margin()} mA is under the {allowance} mA safety allowance"
+    }
+    :too_narrow(middle) =>
+      "margin {middle.margin()} mA is under the {restart_margin} mA needed to restart"
+  }
+}
+
+// The row current runs to the right, and the column current upward.
+pub fn plot(sweep: Sweep) -> Text {
+  var out = "  column mA\n"
+  for column in reverse 0..levels {
+    out.add(if is_labeled(column) { "    {current_at(column)} +" } else { "        |" })
+    for row in 0..levels { out.add(" {mark(sweep, Setting { row, column })}") }
+    out.add("\n")
+  }
+
+  var ticks = "", labels = ""
+  for row in 0..levels {
+    ticks.add(if is_labeled(row) { "-+" } else { "--" })
+    if is_labeled(row) { labels = "{labels.pad_end(2 * row)}{current_at(row)}" }
+  }
+
+  out + "        +{ticks}\n  row mA {labels}\n"
+}
+
+fn is_labeled(level: shmoo.Level) -> Bool { current_at(level) % 50 == 0 }
+
+fn mark(sweep: Sweep, point: Setting) -> Char {
+  claim (result == '.') == not sweep.shmoo.passes(point)
+
+  if not sweep.shmoo.passes(point) { return '.' }
+  middle = middle_of(sweep.after) else return '+'
+  distance =
+    max((point.row - middle.setting.row).abs(), (point.column - middle.setting.column).abs())
+  if distance == 0 and sweep.after is :driving(_) {
+    '@'
+  } else if distance <= middle.reach {
+    '#'
+  } else {
+    '+'
+  }
+}
+
+fn middle_of(state: State) -> Middle? {
+  match state {
+    :driving(middle) | :stopped(:too_narrow(middle)) => middle
+    :stopped(:not_swept | :nothing_passes) => none
+  }
+}
+
+pub fn closing(outcome: Outcome) -> Text {
+  tally = "{outcome.sweeps.with_noun("sweep", "sweeps")}, "
+    + "{outcome.readings.with_noun("reading", "readings")} of the poem, "
+    + "{outcome.skipped} skipped while stopped."
+  ending = match outcome.ending {
+    :never_stored(reason) => "The poem was never stored: {stop_text(reason)}.\n"
+    :out_of_reach(reason) => "The day ends with the poem out of reach: {stop_text(reason)}.\n"
+    :intact(reading) => "At dawn, the poem reads as it was written:\n\n{quoted(reading)}"
+    :damaged(minute, reading) => "At {clock(minute)}, the poem is DAMAGED:\n\n{quoted(reading)}"
+  }
+
+  "{tally}\n{ending}"
+}
+
+// The cores can hold any bytes, and some of those would command the terminal.
+fn quoted(reading: [u8]) -> Text {
+  var out = ""
+  for line in reading.utf8_lossy().lines() {
+    if not line.is_empty() { out.add("    ") }
+    out.add("{printf.replace_control_chars(line.replace("\t", "    "))}\n")
+  }
+
+  out
+}

@@ -1,0 +1,59 @@
+import ./controller { Controller }
+import ./loom
+
+// The sweeps of a controller that meets these temperatures, one each half hour.
+fn sweeps_at(temperatures: [Temperature]) -> List<Sweep> {
+  var tender = Controller(loom.weave(1, 0), 30)
+  temperatures.filter_map(temperature => tender.tick(0, temperature))
+}
+
+expect [0, 59, 1079, 1080, 1440].map(minute => clock(minute))
+  == ["06:00", "06:59", "23:59", "00:00", "06:00"]
+
+test "each change of state has its own words" {
+  temperatures: List<Temperature> = [200, 200, 450, 560, 570, 1000, 200]
+  var lines = List<Text>()
+  for i, sweep in sweeps_at(temperatures) { lines.push(sweep_line(30 * i, temperatures[i], sweep)) }
+  expect lines == [
+    "06:00  20.0 °C  driving at row 290 mA, column 290 mA, margin 70 mA",
+    "06:30  20.0 °C  driving at row 290 mA, column 290 mA, margin 70 mA",
+    "07:00  45.0 °C  retuned to row 220 mA, column 220 mA, margin 50 mA",
+    "07:30  56.0 °C  STOPPED: margin 30 mA is under the 40 mA safety allowance",
+    "08:00  57.0 °C  still stopped: margin 40 mA is under the 50 mA needed to restart",
+    "08:30 100.0 °C  still stopped: no pair of currents works on the test patch",
+    "09:00  20.0 °C  RESTARTED at row 290 mA, column 290 mA, margin 70 mA",
+  ]
+}
+
+test "a plot has the row current across, and the column current up" {
+  // Rows of 100 to 180 mA pass with columns of 310 to 400 mA.
+  var points = [false; 32 * 32]
+  for point in 0..points.size { points[point] = 1 <= point / 32 <= 9 and point % 32 >= 22 }
+  middle = Middle { setting: Setting { row: 5, column: 26 }, reach: 4 }
+  sweep = Sweep {
+    cause: :drift,
+    shmoo: shmoo.Shmoo { points },
+    before: :driving(middle),
+    after: :driving(middle),
+  }
+
+  text = plot(sweep)
+  lines = text.lines()
+  failures = " .".repeat(22)
+  expect lines.size == 35
+  expect lines[1] == "    400 + . + + + + + + + + +{failures}"
+  expect lines[6] == "    350 + . # # # # @ # # # #{failures}"
+  expect lines[11] == "    300 + . . . . . . . . . .{failures}"
+  expect lines[33] == "        +---+---------+---------+---------+---------+---------+---------+"
+  expect lines[34] == "  row mA   100       150       200       250       300       350       400"
+  expect sweep_line(1, 5, sweep)
+    == "06:01   0.5 °C  driving at row 140 mA, column 350 mA, margin 40 mA (early sweep)"
+}
+
+test "no currents are marked as chosen during a stop" {
+  expect not plot(sweeps_at([each(600, 1000)])[0]).contains("@")
+}
+
+test "a poem can't command the terminal" {
+  expect quoted(concat(["é\tb\r\n\n", [0x1b, 0xff], "[2J"])) == "    é    b\n\n    ��[2J\n"
+}
