@@ -2,19 +2,26 @@
 import printf
 import ./controller { State, Stop, Sweep, allowance, restart_margin }
 import ./day { Outcome }
+import ./loom { Weave }
 import ./plane { Temperature }
 import ./shmoo { Setting, current_at, levels }
 import ./tuning { Middle }
-import ./weather { Minute, dawn_hour }
+import ./weather { Minute, Weather, dawn_hour }
 
 pub const legend =
-  "Plots:  . fails   + passes   # passes, within the margin   @ the chosen currents"
+  "Plots:  . fails   * passes   # passes, within the margin   @ the chosen currents"
 
-pub fn clock(minute: Minute) -> Text {
+fn clock(minute: Minute) -> Text {
   "{((dawn_hour + minute / 60) % 24).zero_pad(2)}:{(minute % 60).zero_pad(2)}"
 }
 
-pub fn degrees(temperature: Temperature) -> Text { "{temperature / 10}.{temperature % 10} °C" }
+fn degrees(temperature: Temperature) -> Text { "{temperature / 10}.{temperature % 10} °C" }
+
+pub fn opening(poem_size: Size, weave: Weave, weather: Weather) -> Text {
+  "A poem of {poem_size.with_noun("byte", "bytes")}, {weave.store.bits.size.with_commas()} cores, "
+    + "and a test patch of {weave.patch.bits.size} more.\n"
+    + "The attic is {degrees(weather.dawn)} at dawn, and will reach {degrees(weather.peak)}."
+}
 
 pub fn sweep_line(minute: Minute, temperature: Temperature, sweep: Sweep) -> Text {
   was_stopped = sweep.before is :stopped(:nothing_passes | :too_narrow(_))
@@ -77,7 +84,7 @@ fn mark(sweep: Sweep, point: Setting) -> Char {
   claim (result == '.') == not sweep.shmoo.passes(point)
 
   if not sweep.shmoo.passes(point) { return '.' }
-  middle = middle_of(sweep.after) else return '+'
+  middle = middle_of(sweep.after) else return '*'
   distance =
     max((point.row - middle.setting.row).abs(), (point.column - middle.setting.column).abs())
   if distance == 0 and sweep.after is :driving(_) {
@@ -85,7 +92,7 @@ fn mark(sweep: Sweep, point: Setting) -> Char {
   } else if distance <= middle.reach {
     '#'
   } else {
-    '+'
+    '*'
   }
 }
 

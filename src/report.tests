@@ -41,7 +41,7 @@ test "a plot has the row current across, and the column current up" {
   lines = text.lines()
   failures = " .".repeat(22)
   expect lines.size == 35
-  expect lines[1] == "    400 + . + + + + + + + + +{failures}"
+  expect lines[1] == "    400 + . * * * * * * * * *{failures}"
   expect lines[6] == "    350 + . # # # # @ # # # #{failures}"
   expect lines[11] == "    300 + . . . . . . . . . .{failures}"
   expect lines[33] == "        +---+---------+---------+---------+---------+---------+---------+"
