@@ -51,13 +51,45 @@ pub fn run(
       continue
     }
 
-    outcome.readings += 1
-    if reading != poem {
-      return Outcome { ..outcome, ending: :damaged(minute, reading) }
-    }
-
-    outcome.ending = :intact(reading)
+    outcome.record(minute, reading, poem)
+    if outcome.ending is :damaged(_, _) { break }
   }
 
   outcome
+}
+
+// The same day without the controller's care, to show what it's for. The currents are chosen at
+// dawn and never changed, and the day ends at the first wrong reading.
+pub fn run_untended(
+  poem: [u8],
+  take weave: Weave,
+  weather: Weather,
+  on_sweep: fn(Minute, Temperature, Sweep),
+) -> Outcome {
+  require weave.store.bits.size >= 8 * poem.size
+  proved require stands_for(weave.patch, weave.store)
+
+  var tender = Controller(weave, day_minutes)
+  sweep = tender.tick(0, weather.at(0)) else panic("a sweep is always due at dawn")
+  on_sweep(0, weather.at(0), sweep)
+  drive = match sweep.after {
+    :driving(middle) => middle.setting.drive()
+    :stopped(reason) => return Outcome { ending: :never_stored(reason), sweeps: 1 }
+  }
+
+  var store = copy tender.store
+  memory.write(edit store, 0, poem, drive)
+  var outcome = Outcome { ending: :never_stored(:not_swept), sweeps: 1 }
+  for minute in 0..day_minutes + 1 {
+    store.set_temperature(weather.at(minute))
+    outcome.record(minute, memory.read(edit store, 0, poem.size, drive), poem)
+    if outcome.ending is :damaged(_, _) { break }
+  }
+
+  outcome
+}
+
+fn Outcome.record(edit self, minute: Minute, take reading: List<u8>, poem: [u8]) {
+  @readings += 1
+  @ending = if reading == poem { :intact(reading) } else { :damaged(minute, reading) }
 }

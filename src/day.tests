@@ -31,3 +31,14 @@ test "a poem isn't stored if the dawn is already too hot" {
 test "a day can end before the sweep that would have found the margin again" {
   expect run_day(575, 620, 721).ending is :out_of_reach(:too_narrow(_))
 }
+
+fn untended_day(dawn: Temperature, peak: Temperature) -> Outcome {
+  poem = "slates".repeat(10)
+  run_untended(poem, loom.weave(1, poem.size), Weather(1, dawn, peak), (_, _, _) => {})
+}
+
+test "without retuning, the poem survives a mild day, but not a hot morning" {
+  expect untended_day(180, 300) is Outcome { ending: :intact(_), sweeps: 1, readings: 1441, .. }
+  expect untended_day(180, 620).ending is :damaged(minute, _) and 3 * 60 < minute < 6 * 60
+  expect untended_day(700, 800).ending is :never_stored(:too_narrow(_))
+}

@@ -1,11 +1,12 @@
 // attic [POEM]: keeps a poem in simulated core memory through a hot day.
 import cli
 import io
-import ./controller { Minutes }
+import ./controller { Minutes, Sweep }
 import ./day
 import ./loom
+import ./plane { Temperature }
 import ./report
-import ./weather { Weather }
+import ./weather { Minute, Weather }
 
 const default_poem: [u8] = embed "poem.txt"
 
@@ -19,6 +20,7 @@ data Options {
   period: Minutes = 30,  // the time between sweeps
   seed: Int = 1,         // chooses the cores and the clouds
   brief: Bool,           // print a line for each sweep, without its plot
+  untended: Bool,        // keep the dawn's currents all day, and see what becomes of the poem
 } where dawn <= peak, "--dawn is above --peak"
 
 Options is cli.Cli {
@@ -45,14 +47,24 @@ fn main() -> u8 {
   if not options.brief { Console.print(report.legend) }
   Console.print("")
 
-  outcome = day.run(poem, weave, weather, options.period, (minute, temperature, sweep) => {
-    Console.print(report.sweep_line(minute, temperature, sweep))
-    if not options.brief { Console.print(report.plot(sweep)) }
-  })
+  outcome = if options.untended {
+    day.run_untended(poem, weave, weather, (minute, temperature, sweep) => {
+      print_sweep(minute, temperature, sweep, options.brief)
+    })
+  } else {
+    day.run(poem, weave, weather, options.period, (minute, temperature, sweep) => {
+      print_sweep(minute, temperature, sweep, options.brief)
+    })
+  }
 
   if options.brief { Console.print("") }
   Console.print(report.closing(outcome).trim_suffix("\n"))
   exit_code(outcome.ending)
+}
+
+fn print_sweep(minute: Minute, temperature: Temperature, sweep: Sweep, is_brief: Bool) {
+  Console.print(report.sweep_line(minute, temperature, sweep))
+  if not is_brief { Console.print(report.plot(sweep)) }
 }
 
 fn read_poem(file: cli.File?) -> List<u8> {

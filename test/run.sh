@@ -19,3 +19,9 @@ seq 1 4000 > poem
 timeout 50 "$PROGRAM" poem --brief --dawn 0 --peak 100 --every 1 > out
 expect_count 1 STOPPED
 tail -n 4000 out | sed 's/^    //' | cmp - poem
+
+# Without retuning, the heat spoils the poem, and the exit code says so.
+code=0
+timeout 20 "$PROGRAM" --untended > out || code=$?
+[ "$code" = 1 ] || { echo "expected exit code 1, but got $code"; exit 1; }
+expect_count 1 DAMAGED
