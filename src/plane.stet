@@ -113,19 +113,11 @@ fn Plane.pulse_whole_wires(edit self, at: Size, bit: Bool, drive: Drive) -> Bool
 
   row_start = at - at % mat_side
   for core in row_start..min(row_start + mat_side, @bits.size) {
-    invariant @is_like(old self) and is_sensed == (@bits != old @bits)
-    invariant every other in 0..@bits.size {
-      is_done = other == at or row_start <= other < core
-      @bits[other]
-        == if is_done and (old self).is_forced(other, at, drive) { bit } else { (old @bits)[other] }
-    }
-
     if @energize(core, bit, drive.row) { is_sensed = true }
   }
 
   mat_start = at - at % mat_cores
   for row in 0..mat_side {
-    invariant @is_like(old self) and is_sensed == (@bits != old @bits)
     invariant every other in 0..@bits.size {
       is_done = shares_row(other, at) or other < mat_start + row * mat_side
       @bits[other]

@@ -30,11 +30,6 @@ pub fn sweep(edit patch: Plane) -> Shmoo {
 
   var points = [false; levels * levels]
   for point in 0..points.size {
-    invariant patch.is_like(old patch)
-    invariant every done in 0..point {
-      points[done] == (old patch).works_with(setting_at(done).drive())
-    }
-
     points[point] = test_patch(edit patch, setting_at(point).drive())
   }
 

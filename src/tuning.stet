@@ -38,10 +38,6 @@ fn clear_centers(shmoo: Shmoo, reach: Level) -> List<Setting> {
 
   var centers = List<Setting>()
   for row in 0..levels {
-    invariant every done: Setting {
-      centers.has(done) == (done.row < row and is_clear(shmoo, done, reach))
-    }
-
     for column in 0..levels {
       invariant every done: Setting {
         is_done = done.row < row or (done.row == row and done.column < column)
@@ -71,10 +67,6 @@ fn passes_around(shmoo: Shmoo, center: Setting, reach: Level) -> Bool {
     }
 
     for column in center.column - reach..center.column + reach + 1 {
-      invariant every done: Setting {
-        if done.row == row and center.column - reach <= done.column < column { shmoo.passes(done) }
-      }
-
       if not shmoo.passes(Setting { row, column }) { return false }
     }
   }
