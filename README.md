@@ -50,7 +50,7 @@ These hold for every poem, seed and sequence of temperatures that the model allo
   currents at least 20 mA inside the memory's own margin. So no reading on a tended day is wrong.
 
 ## What's only tested
-The threshold's formula and the drivers' currents, which the proofs take as given; which of several
-equally wide squares is chosen; that the day reads the poem every minute; the shape of the weather;
-the drawing of the plots and the wording of the messages; the command line; `--untended`; and speed.
-A few indexes and sums are checked at run time.
+The threshold's formula, the drivers' currents and the margin that's needed to run or restart, which
+the proofs take as given; which of several equally wide squares is chosen; that the day reads the
+poem every minute; the shape of the weather; the drawing of the plots and the wording of the
+messages; the command line; `--untended`; and speed. A few indexes and sums are checked at run time.
