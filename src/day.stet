@@ -2,7 +2,7 @@
 import ./controller { Controller, Minutes, Stop, Sweep }
 import ./loom { Weave, stands_for }
 import ./memory { holds }
-import ./plane { Temperature }
+import ./plane { Plane, Temperature }
 import ./weather { Minute, Weather, day_minutes }
 
 pub type Ending =
@@ -26,6 +26,18 @@ pub fn run(
   // Whatever the weather, every reading gives the poem.
   claim result.ending is not :damaged(_, _)
   claim if result.ending is :intact(reading) { reading == poem }
+
+  // The cores have to keep the poem by themselves. It's written once, before any reading, and
+  // nothing pulses them behind the controller's back.
+  claim before Controller.write {
+    Controller.write never called and Controller.read never called
+  }
+
+  claim never uses Plane.pulse except [Controller.tick, Controller.read, Controller.write]
+  claim never uses memory.write except [Controller.write]
+
+  // What's reported is what the cores gave.
+  claim if result.ending is :intact(reading) { last Controller.read returned reading }
 
   var tender = Controller(weave, period)
   var outcome = Outcome { ending: :never_stored(:not_swept) }
@@ -68,6 +80,17 @@ pub fn run_untended(
 ) -> Outcome {
   require weave.store.bits.size >= 8 * poem.size
   proved require stands_for(weave.patch, weave.store)
+
+  // Here too the poem is written once, before any reading.
+  claim before memory.write { memory.write never called and memory.read never called }
+  claim never uses Plane.pulse except [Controller.tick, memory.read, memory.write]
+
+  // The verdict is true of the last reading, and the cores gave that reading.
+  claim if result.ending is :intact(reading) { reading == poem }
+  claim if result.ending is :damaged(_, reading) { reading != poem }
+  claim if result.ending is :intact(reading) | :damaged(_, reading) {
+    any memory.read returned given { given == reading }
+  }
 
   var tender = Controller(weave, day_minutes)
   sweep = tender.tick(0, weather.at(0)) else panic("a sweep is always due at dawn")
