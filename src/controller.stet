@@ -138,7 +138,7 @@ pub fn decide(plot: Shmoo, needed: Int) -> State {
 pub fn Controller.read(edit self, address: Size, size: Size) -> List<u8> fails Stop {
   require 8 * (address + size) <= @store.bits.size
   claim @store.bits == old @store.bits and @state == old @state
-  claim fails == (@state is :stopped(_))
+  claim if @state is :stopped(reason) { fails reason } else { succeeds }
   claim if succeeds { result.size == size and holds(@store.bits, address, result) }
   claim if old @state is :stopped(_) { Plane.pulse never called }
 
@@ -149,7 +149,7 @@ pub fn Controller.read(edit self, address: Size, size: Size) -> List<u8> fails S
 pub fn Controller.write(edit self, address: Size, bytes: [u8]) fails Stop {
   require 8 * (address + bytes.size) <= @store.bits.size
   claim agree_outside(@store.bits, old @store.bits, address, bytes.size) and @state == old @state
-  claim fails == (@state is :stopped(_))
+  claim if @state is :stopped(reason) { fails reason } else { succeeds }
   claim if succeeds { holds(@store.bits, address, bytes) } else { @store.bits == old @store.bits }
   claim if old @state is :stopped(_) { Plane.pulse never called }
 

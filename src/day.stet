@@ -1,5 +1,5 @@
 // Runs a day in the attic. The poem is stored at dawn, and read back every minute.
-import ./controller { Controller, Minutes, Stop, Sweep }
+import ./controller { Controller, Stop, Sweep }
 import ./loom { Weave, stands_for }
 import ./memory { holds }
 import ./plane { Plane, Temperature }
@@ -15,17 +15,19 @@ pub data Outcome { ending: Ending, sweeps: Size = 0, readings: Size = 0, skipped
 
 pub fn run(
   poem: [u8],
-  take weave: Weave,
+  edit tender: Controller,
   weather: Weather,
-  period: Minutes,
   on_sweep: fn(Minute, Temperature, Sweep),
 ) -> Outcome {
-  require weave.store.bits.size >= 8 * poem.size
-  proved require stands_for(weave.patch, weave.store)
+  require tender.store.bits.size >= 8 * poem.size
 
   // Whatever the weather, every reading gives the poem.
+  claim every Controller.read returned reading { reading == poem }
   claim result.ending is not :damaged(_, _)
   claim if result.ending is :intact(reading) { reading == poem }
+
+  // Once it's stored, the cores still hold it when the day ends, even if that's during a stop.
+  claim result.ending is :never_stored(_) or holds(tender.store.bits, 0, poem)
 
   // The cores have to keep the poem by themselves. It's written once, before any reading, and
   // nothing pulses them behind the controller's back.
@@ -39,11 +41,36 @@ pub fn run(
   // What's reported is what the cores gave.
   claim if result.ending is :intact(reading) { last Controller.read returned reading }
 
-  var tender = Controller(weave, period)
+  // The cores meet each minute's weather in turn, and then that minute's reading.
+  claim before Controller.tick(_, minute, temperature) {
+    minute == Controller.tick.calls.size and temperature == weather.at(minute)
+  }
+
+  claim before Controller.read { Controller.tick.calls.size == Controller.read.calls.size + 1 }
+
+  // The poem is stored unless the controller refuses it. After that a reading is tried each
+  // minute, and the tally counts those that were made and those that the controller refused.
+  claim (result.ending is :never_stored(_)) == (Controller.write failed _)
+  claim if result.ending is not :never_stored(_) {
+    Controller.tick.calls.size == day_minutes + 1
+      and Controller.read.calls.size == day_minutes + 1
+      and result.readings + result.skipped == day_minutes + 1
+      and result.readings == Controller.read.calls.count(call => call.result is not none)
+  }
+
+  // The day ends without the poem exactly when the controller is stopped, and for its reason.
+  claim match result.ending {
+    :never_stored(reason) | :out_of_reach(reason) => tender.state == :stopped(reason)
+    :intact(_) | :damaged(_, _) => tender.state is :driving(_)
+  }
+
   var outcome = Outcome { ending: :never_stored(:not_swept) }
   for minute in 0..day_minutes + 1 {
     invariant tender.store.bits.size >= 8 * poem.size
     invariant minute == 0 or holds(tender.store.bits, 0, poem)
+    invariant Controller.tick.calls.size == minute and Controller.read.calls.size == minute
+    invariant outcome.readings + outcome.skipped == minute
+    invariant outcome.readings == Controller.read.calls.count(call => call.result is not none)
 
     temperature = weather.at(minute)
     if tender.tick(minute, temperature) is some(sweep) {

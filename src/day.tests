@@ -1,7 +1,10 @@
+import ./controller { Minutes }
+
 const verse = "slates"
 
 fn run_day(dawn: Temperature, peak: Temperature, period: Minutes, seed: Int = 1) -> Outcome {
-  run(verse, loom.weave(seed, verse.size), Weather(seed, dawn, peak), period, (_, _, _) => {})
+  var tender = Controller(loom.weave(seed, verse.size), period)
+  run(verse, edit tender, Weather(seed, dawn, peak), (_, _, _) => {})
 }
 
 test "on a mild day the poem is read every minute" {
@@ -10,8 +13,8 @@ test "on a mild day the poem is read every minute" {
 }
 
 test "on a hot day the controller sits out the afternoon" {
-  var stops = List<Int>()
-  outcome = run(verse, loom.weave(1, verse.size), Weather(1, 180, 620), 60, (minute, _, sweep) => {
+  var tender = Controller(loom.weave(1, verse.size), 60), stops = List<Int>()
+  outcome = run(verse, edit tender, Weather(1, 180, 620), (minute, _, sweep) => {
     if sweep.after is :stopped(_) { stops.push(minute) }
   })
 
@@ -30,6 +33,13 @@ test "a poem isn't stored if the dawn is already too hot" {
 
 test "a day can end before the sweep that would have found the margin again" {
   expect run_day(575, 620, 721).ending is :out_of_reach(:too_narrow(_))
+}
+
+test "a poem that's out of reach when the day ends is still there once the attic cools" {
+  var tender = Controller(loom.weave(1, verse.size), 30)
+  expect run(verse, edit tender, Weather(1, 500, 1000), (_, _, _) => {}).ending is :out_of_reach(_)
+  _ = tender.tick(0, 200)
+  expect tender.read(0, verse.size) == verse.bytes
 }
 
 fn untended_day(dawn: Temperature, peak: Temperature) -> Outcome {

@@ -1,7 +1,7 @@
 // attic [POEM]: keeps a poem in simulated core memory through a hot day.
 import cli
 import io
-import ./controller { Minutes, Sweep }
+import ./controller { Controller, Minutes, Sweep }
 import ./day
 import ./loom
 import ./plane { Temperature }
@@ -52,7 +52,8 @@ fn main() -> u8 {
       print_sweep(minute, temperature, sweep, options.brief)
     })
   } else {
-    day.run(poem, weave, weather, options.period, (minute, temperature, sweep) => {
+    var tender = Controller(weave, options.period)
+    day.run(poem, edit tender, weather, (minute, temperature, sweep) => {
       print_sweep(minute, temperature, sweep, options.brief)
     })
   }
