@@ -48,15 +48,17 @@ pub type Controller {
   claim stands_for(@patch, @store)
 
   // It only drives with currents that had the whole allowance at the last sweep, and only while the
-  // temperature is still close to what it was then.
+  // temperature is still close to what it was then. The margin that it reports was really there.
   claim if @state is :driving(middle) {
-    has_margin(@store, @swept_at, middle.setting.drive(), allowance)
+    middle.margin() >= allowance
+      and has_margin(@store, @swept_at, middle.setting.drive(), middle.margin())
       and (@store.temperature - @swept_at).abs() < max_drift
   }
 
 pub fn Controller.new(take weave: Weave, period: Minutes) -> Controller {
   proved require stands_for(weave.patch, weave.store)
-  claim identical(result.store, old weave.store)
+  claim identical(result.store, old weave.store) and identical(result.patch, old weave.patch)
+  claim result.state is :stopped(:not_swept) and result.period == period
 
   Weave { store, patch } = take weave
   Controller { swept_at: store.temperature, store, patch, state: :stopped(:not_swept), period }
@@ -64,12 +66,20 @@ pub fn Controller.new(take weave: Weave, period: Minutes) -> Controller {
 
 // Brings both planes to this minute's temperature, and sweeps and retunes if that's due.
 pub fn Controller.tick(edit self, minute: Size, temperature: Temperature) -> Sweep? {
-  claim @store.bits == old @store.bits and @store.temperature == temperature
+  claim @store.bits == old @store.bits
+  claim @store.temperature == temperature and @patch.temperature == temperature
+  claim @swept_at == if result is none { old @swept_at } else { temperature }
+
+  // Only the patch is pulsed, so the memory isn't even disturbed and put back.
+  claim never uses Plane.pulse except [shmoo.sweep]
+  claim before shmoo.sweep(swept) { swept.grades == old @patch.grades }
+
   claim (result is not none)
     == (minute % @period == 0 or (temperature - old @swept_at).abs() >= max_drift)
   claim if result is some(sweep) {
     sweep.before == old @state
       and sweep.after == @state
+      and (sweep.cause is :schedule) == (minute % @period == 0)
       and is_called_for(@state, sweep.shmoo, margin_needed(old @state))
       and every setting: Setting {
         sweep.shmoo.passes(setting) == @patch.works_with(setting.drive())
@@ -93,10 +103,10 @@ pub fn Controller.tick(edit self, minute: Size, temperature: Temperature) -> Swe
 // The margin that a plot shows for the patch is one that the store really has. The square's upper
 // corner disturbs no core, and its lower corner still switches them all.
 proof fn margin_carries_over(plot: Shmoo, needed: Int, state: State, patch: Plane, store: Plane) {
-  require stands_for(patch, store), is_called_for(state, plot, needed), needed >= allowance
+  require stands_for(patch, store), is_called_for(state, plot, needed)
   require every setting: Setting { plot.passes(setting) == patch.works_with(setting.drive()) }
   claim if state is :driving(middle) {
-    has_margin(store, patch.temperature, middle.setting.drive(), allowance)
+    has_margin(store, patch.temperature, middle.setting.drive(), middle.margin())
   }
 
   if state is :driving(Middle { setting, reach }) {
@@ -135,12 +145,25 @@ pub fn decide(plot: Shmoo, needed: Int) -> State {
   if middle.margin() >= needed { :driving(middle) } else { :stopped(:too_narrow(middle)) }
 }
 
+// Whether these are the currents that the last sweep chose, and 20 mA, half of the allowance, is
+// still left around them, whatever the weather has done since.
+spec fn is_tuned_to(state: State, cores: Plane, drive: Drive) -> Bool {
+  state is :driving(middle)
+    and drive == middle.setting.drive()
+    and has_margin(cores, cores.temperature, drive, 20)
+}
+
 pub fn Controller.read(edit self, address: Size, size: Size) -> List<u8> fails Stop {
   require 8 * (address + size) <= @store.bits.size
   claim @store.bits == old @store.bits and @state == old @state
   claim if @state is :stopped(reason) { fails reason } else { succeeds }
   claim if succeeds { result.size == size and holds(@store.bits, address, result) }
   claim if old @state is :stopped(_) { Plane.pulse never called }
+
+  // The answer comes from pulsing the cores, with the chosen currents and no others.
+  claim if succeeds { last memory.read returned result }
+  claim before memory.read(cores, _, _, drive) { is_tuned_to(old @state, cores, drive) }
+  claim never uses Plane.pulse except [memory.read]
 
   drive = @drive()
   memory.read(edit @store, address, size, drive)
@@ -152,16 +175,15 @@ pub fn Controller.write(edit self, address: Size, bytes: [u8]) fails Stop {
   claim if @state is :stopped(reason) { fails reason } else { succeeds }
   claim if succeeds { holds(@store.bits, address, bytes) } else { @store.bits == old @store.bits }
   claim if old @state is :stopped(_) { Plane.pulse never called }
+  claim before memory.write(cores, _, _, drive) { is_tuned_to(old @state, cores, drive) }
+  claim never uses Plane.pulse except [memory.write]
 
   drive = @drive()
   memory.write(edit @store, address, bytes, drive)
 }
 
 fn Controller.drive(self) -> Drive fails Stop {
-  // Whatever the weather has done since the sweep, half of the allowance is left.
-  claim if succeeds {
-    has_margin(@store, @store.temperature, result, allowance / 2)
-  }
+  claim if succeeds { is_tuned_to(@state, @store, result) }
 
   match @state {
     :driving(middle) => middle.setting.drive()

@@ -38,6 +38,11 @@ pub fn read(edit cores: Plane, address: Size, size: Size, drive: Drive) -> List<
     cores.bits == old cores.bits and holds(cores.bits, address, result)
   }
 
+  // Every pulse has these currents, and is aimed at one of the addressed cores.
+  claim before Plane.pulse(_, at, _, used) {
+    used == drive and 8 * address <= at < 8 * (address + size)
+  }
+
   var bytes = List<u8>()
   for i in 0..size { bytes.push(read_byte(edit cores, address + i, drive)) }
   bytes
@@ -49,6 +54,10 @@ pub fn write(edit cores: Plane, address: Size, bytes: [u8], drive: Drive) {
   claim if cores.works_with(drive) {
     holds(cores.bits, address, bytes)
       and agree_outside(cores.bits, old cores.bits, address, bytes.size)
+  }
+
+  claim before Plane.pulse(_, at, _, used) {
+    used == drive and 8 * address <= at < 8 * (address + bytes.size)
   }
 
   for i, byte in bytes { write_byte(edit cores, address + i, byte, drive) }

@@ -62,6 +62,7 @@ fn test_core(edit patch: Plane, at: Size, drive: Drive) -> Bool {
   require patch.bits.size == patch_cores, at < patch_cores
   claim patch.is_like(old patch)
   claim result == suits(drive, threshold(patch.grades[at], patch.temperature), 0)
+  claim last Plane.pulse returned result  // The verdict comes from the sense wire.
 
   row_neighbor = if at % 2 == 0 { at + 1 } else { at - 1 }
   column_neighbor = (at + mat_side) % patch_cores
