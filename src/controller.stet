@@ -1,8 +1,8 @@
 // The controller. It knows the cores only by pulsing them, and by a thermometer.
 import ./loom { Weave, stands_for }
 import ./memory { agree_outside, holds }
-import ./plane { Drive, Plane, Temperature, suits, threshold }
-import ./shmoo { Level, Setting, Shmoo, level_milliamps }
+import ./plane { Drive, Plane, Temperature, grade_tolerance, nominal_grade, suits, threshold }
+import ./shmoo { Level, Setting, Shmoo, current_at, level_milliamps, levels }
 import ./tuning { Middle, find_middle, is_clear }
 
 // The safety allowance, in milliamps: the least margin with which the memory is driven.
@@ -14,6 +14,11 @@ pub const restart_margin = allowance + level_milliamps
 
 // A change of 5 °C since the last sweep moves the thresholds by half of the allowance.
 pub const max_drift = 50
+
+// What those limits come to for the worst cores that could be woven: the controller never stops
+// below 55 °C, and a sweep below 45 °C always restarts it. Only claims use these.
+pub const runs_below = 550
+pub const restarts_below = 450
 
 pub type Minutes = Int where it >= 1
 
@@ -47,13 +52,18 @@ pub type Controller {
 }
   claim stands_for(@patch, @store)
 
-  // It only drives with currents that had the whole allowance at the last sweep, and only while the
-  // temperature is still close to what it was then. The margin that it reports was really there.
+  // The temperature is always close to what it was at the last sweep.
+  claim (@store.temperature - @swept_at).abs() < max_drift
+
+  // It only drives with currents that had the whole allowance then, and the margin that it reports
+  // was really there.
   claim if @state is :driving(middle) {
     middle.margin() >= allowance
       and has_margin(@store, @swept_at, middle.setting.drive(), middle.margin())
-      and (@store.temperature - @swept_at).abs() < max_drift
   }
+
+  // It never stays stopped after a sweep in a cool attic.
+  claim if @state is :stopped(:nothing_passes | :too_narrow(_)) { @swept_at >= restarts_below }
 
 pub fn Controller.new(take weave: Weave, period: Minutes) -> Controller {
   proved require stands_for(weave.patch, weave.store)
@@ -69,6 +79,11 @@ pub fn Controller.tick(edit self, minute: Size, temperature: Temperature) -> Swe
   claim @store.bits == old @store.bits
   claim @store.temperature == temperature and @patch.temperature == temperature
   claim @swept_at == if result is none { old @swept_at } else { temperature }
+
+  // It never stops without real heat.
+  claim if result is some(sweep) and temperature < runs_below {
+    sweep.before is :stopped(:nothing_passes | :too_narrow(_)) or sweep.after is :driving(_)
+  }
 
   // Only the patch is pulsed, so the memory isn't even disturbed and put back.
   claim never uses Plane.pulse except [shmoo.sweep]
@@ -97,6 +112,7 @@ pub fn Controller.tick(edit self, minute: Size, temperature: Temperature) -> Swe
   @state = decide(plot, margin_needed(before))
   @swept_at = temperature
   proof margin_carries_over(plot, margin_needed(before), @state, @patch, @store)
+  proof cool_cores_have_margin(plot, @patch)
   Sweep { cause, shmoo: plot, before, after: @state }
 }
 
@@ -115,6 +131,23 @@ proof fn margin_carries_over(plot: Shmoo, needed: Int, state: State, patch: Plan
     prove plot.passes(upper) and plot.passes(lower)
     prove suits(upper.drive(), threshold(patch.grades[0], patch.temperature), 0)
     prove suits(lower.drive(), threshold(patch.grades[1], patch.temperature), 0)
+  }
+}
+
+// The square of passes whose upper corner is just too weak to disturb the softest possible core.
+spec fn safest_square(temperature: Temperature, reach: Int) -> Setting {
+  upper =
+    (threshold(nominal_grade - grade_tolerance, temperature) - 1 - current_at(0)) / level_milliamps
+  level = (min(upper, levels - 1) - reach).clamp(0, levels - 1)
+  Setting { row: level, column: level }
+}
+
+// In a cool attic, that square's lower corner still switches the hardest possible core.
+proof fn cool_cores_have_margin(plot: Shmoo, patch: Plane) {
+  require every setting: Setting { plot.passes(setting) == patch.works_with(setting.drive()) }
+  claim if patch.temperature < runs_below { is_clear(plot, safest_square(patch.temperature, 4), 4) }
+  claim if patch.temperature < restarts_below {
+    is_clear(plot, safest_square(patch.temperature, 5), 5)
   }
 }
 

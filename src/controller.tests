@@ -65,6 +65,16 @@ test "after a stop, the allowance alone isn't enough to start again" {
   expect controller.tick(120, 480)?.after is some(:driving(Middle { reach: 5, .. }))
 }
 
+test "the worst cores stop it at 55 °C, and it restarts just below 45 °C" {
+  var grades = List.filled(shmoo.patch_cores, plane.Grade(430))
+  grades[0] = 370
+  var controller = Controller(Weave { store: Plane(grades), patch: Plane(grades) }, 1)
+  expect controller.tick(0, 549)?.after is some(:driving(_))
+  expect controller.tick(1, 550)?.after is some(:stopped(_))
+  expect controller.tick(2, 450)?.after is some(:stopped(_))
+  expect controller.tick(3, 449)?.after is some(:driving(_))
+}
+
 type Address = Int where 0 <= it < line.size
 type Step = jump(Temperature) | creep(i8) | put(Address, u8)
 

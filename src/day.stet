@@ -1,5 +1,5 @@
 // Runs a day in the attic. The poem is stored at dawn, and read back every minute.
-import ./controller { Controller, Stop, Sweep }
+import ./controller { Controller, Stop, Sweep, max_drift, restarts_below, runs_below }
 import ./loom { Weave, stands_for }
 import ./memory { holds }
 import ./plane { Plane, Temperature }
@@ -19,7 +19,7 @@ pub fn run(
   weather: Weather,
   on_sweep: fn(Minute, Temperature, Sweep),
 ) -> Outcome {
-  require tender.store.bits.size >= 8 * poem.size
+  require tender.store.bits.size >= 8 * poem.size, tender.state is :stopped(:not_swept)
 
   // Whatever the weather, every reading gives the poem.
   claim every Controller.read returned reading { reading == poem }
@@ -28,6 +28,12 @@ pub fn run(
 
   // Once it's stored, the cores still hold it when the day ends, even if that's during a stop.
   claim result.ending is :never_stored(_) or holds(tender.store.bits, 0, poem)
+
+  // It can't keep the poem safe just by refusing. Only real heat keeps the poem from being stored,
+  // from being read each minute, or from coming back at the end.
+  claim if weather.dawn < runs_below { result.ending is not :never_stored(_) }
+  claim if weather.peak < runs_below { result.ending is :intact(_) and result.skipped == 0 }
+  claim if weather.dawn <= restarts_below - max_drift { result.ending is :intact(_) }
 
   // The cores have to keep the poem by themselves. It's written once, before any reading, and
   // nothing pulses them behind the controller's back.
@@ -71,6 +77,12 @@ pub fn run(
     invariant Controller.tick.calls.size == minute and Controller.read.calls.size == minute
     invariant outcome.readings + outcome.skipped == minute
     invariant outcome.readings == Controller.read.calls.count(call => call.result is not none)
+    invariant minute > 0 or tender.state is :stopped(:not_swept)
+    invariant minute == 0 or tender.state is not :stopped(:not_swept)
+    invariant minute == 0 or tender.store.temperature == weather.at(minute - 1)
+    invariant if weather.peak < runs_below {
+      outcome.skipped == 0 and (minute == 0 or tender.state is :driving(_))
+    }
 
     temperature = weather.at(minute)
     if tender.tick(minute, temperature) is some(sweep) {

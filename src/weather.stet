@@ -3,6 +3,7 @@ import random
 import ./plane { Temperature }
 
 pub const dawn_hour = 6
+const peak_hour = 15
 pub const day_minutes = 24 * 60
 
 // Minutes since dawn.
@@ -25,10 +26,12 @@ pub type Weather {
   pub readonly peak: Temperature,
   hours: [Heat; 25],
 } where dawn <= peak
+  claim @hours[0] == 0 and @hours[peak_hour - dawn_hour] == 1000 and @hours[24] == 0
 
 // The seed places the clouds. None covers the hottest hour, so the peak is always reached.
 pub fn Weather.new(seed: Int, dawn: Temperature, peak: Temperature) -> Weather {
   require dawn <= peak
+  claim result.dawn == dawn and result.peak == peak
 
   var sky = random.stream(seed, 1), hours = clear_day
   for edit heat in hours {
@@ -40,6 +43,8 @@ pub fn Weather.new(seed: Int, dawn: Temperature, peak: Temperature) -> Weather {
 
 pub fn Weather.at(self, minute: Minute) -> Temperature {
   claim @dawn <= result <= @peak
+  claim if minute == 0 or minute == day_minutes { result == @dawn }
+  claim if minute == (peak_hour - dawn_hour) * 60 { result == @peak }
 
   past = minute % 60
   heat = (@hours[minute / 60] * (60 - past) + @hours[minute.ceil_div(60)] * past) / 60
