@@ -37,7 +37,17 @@ table exit_code(ending: day.Ending) -> u8 {
   :never_stored(_) or :out_of_reach(_) => 3
 }
 
+// Whether an exit code tells the truth about a day, as README.md promises.
+spec fn is_exit_for(code: Int, ending: day.Ending) -> Bool {
+  (code == 0) == (ending is :intact(_))
+    and (code == 1) == (ending is :damaged(_, _))
+    and (code == 3) == (ending is :never_stored(_) | :out_of_reach(_))
+}
+
 fn main() -> u8 {
+  claim every day.run returned outcome { is_exit_for(result, outcome.ending) }
+  claim every day.run_untended returned outcome { is_exit_for(result, outcome.ending) }
+
   options = cli.read<Options>("attic") catch e { return cli.report(e) }
   poem = read_poem(options.poem) catch e { return io.report(2, "attic: {e}") }
 

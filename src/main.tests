@@ -43,6 +43,19 @@ test "a dawn that's too hot exits with 3, and says why" with scenarios {
   })
 }
 
+test "a day that ends with the poem out of reach exits with 3, and says why" with scenarios {
+  (arguments, reason) = each(
+    ("--dawn 50 --peak 62", "margin 40 mA is under the 50 mA needed to restart"),
+    ("--dawn 57 --peak 62 --every 721", "margin 30 mA is under the 40 mA safety allowance"),
+  )
+
+  with_tool(() => {
+    result = run_command("haiku --brief {arguments}")
+    expect result.exit_code == 3 and not result.stdout.contains("warm slates")
+    expect result.stdout.ends_with("\nThe day ends with the poem out of reach: {reason}.\n")
+  })
+}
+
 test "a bad command line exits with 2, before anything is printed" with scenarios {
   (arguments, message) = each(
     ("missing", "no such file or folder"),

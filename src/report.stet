@@ -104,6 +104,11 @@ fn middle_of(state: State) -> Middle? {
 }
 
 pub fn closing(outcome: Outcome) -> Text {
+  // A day that ends without the poem says why, in its last line.
+  claim if outcome.ending is :never_stored(reason) | :out_of_reach(reason) {
+    result.ends_with(": {stop_text(reason)}.\n")
+  }
+
   tally = "{outcome.sweeps.with_noun("sweep", "sweeps")}, "
     + "{outcome.readings.with_noun("reading", "readings")} of the poem, "
     + "{outcome.skipped} skipped while stopped."

@@ -25,3 +25,9 @@ code=0
 timeout 20 "$PROGRAM" --untended > out || code=$?
 [ "$code" = 1 ] || { echo "expected exit code 1, but got $code"; exit 1; }
 expect_count 1 DAMAGED
+
+# A day that ends during a stop isn't a success, and its last line says why.
+code=0
+timeout 20 "$PROGRAM" --brief --dawn 50 --peak 62 > out || code=$?
+[ "$code" = 3 ] || { echo "expected exit code 3, but got $code"; exit 1; }
+expect_count 1 'out of reach: margin 40 mA is under the 50 mA needed to restart.'
