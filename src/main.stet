@@ -4,7 +4,7 @@ import io
 import ./controller { Controller, Minutes, Sweep }
 import ./day
 import ./loom
-import ./plane { Temperature }
+import ./plane { Plane, Temperature }
 import ./report
 import ./weather { Minute, Weather }
 
@@ -37,14 +37,44 @@ table exit_code(ending: day.Ending) -> u8 {
   :never_stored(_) or :out_of_reach(_) => 3
 }
 
-// Whether an exit code tells the truth about a day, as README.md promises.
+// The exit codes that README.md promises.
 spec fn is_exit_for(code: Int, ending: day.Ending) -> Bool {
   (code == 0) == (ending is :intact(_))
     and (code == 1) == (ending is :damaged(_, _))
     and (code == 3) == (ending is :never_stored(_) | :out_of_reach(_))
 }
 
+// Whether a day is given the very poem, cores and weather that main prepared.
+spec fn is_asked_for(poem: [u8], store: Plane, weather: Weather) -> Bool {
+  any read_poem returned given { given == poem }
+    and any loom.weave returned weave { identical(weave.store, store) }
+    and any Weather.new returned made { identical(made, weather) }
+}
+
 fn main() -> u8 {
+  // The day is the one that was asked for.
+  claim before loom.weave(seed, _) {
+    any cli.read<Options> returned options { seed == options.seed }
+  }
+
+  claim before Weather.new(seed, dawn, peak) {
+    any cli.read<Options> returned options {
+      seed == options.seed and dawn == 10 * options.dawn and peak == 10 * options.peak
+    }
+  }
+
+  claim before day.run(poem, tender, weather, _) {
+    any cli.read<Options> returned options {
+      not options.untended and tender.period == options.period
+    } and is_asked_for(poem, tender.store, weather)
+  }
+
+  claim before day.run_untended(poem, weave, weather, _) {
+    any cli.read<Options> returned options { options.untended }
+      and is_asked_for(poem, weave.store, weather)
+  }
+
+  // The exit code tells the truth about it.
   claim every day.run returned outcome { is_exit_for(result, outcome.ending) }
   claim every day.run_untended returned outcome { is_exit_for(result, outcome.ending) }
 

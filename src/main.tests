@@ -35,6 +35,15 @@ test "each sweep has a plot, and an empty poem is a poem" with scenarios {
   })
 }
 
+test "the seed chooses the cores" with scenarios {
+  // With no warming the clouds change nothing, so only the cores can tell these days apart.
+  with_tool(() => {
+    still_day = "-b --dawn 56 --peak 56 --every 720"
+    expect run_command("{still_day} --seed 1").exit_code == 3
+    expect run_command("{still_day} --seed 3").exit_code == 0
+  })
+}
+
 test "a dawn that's too hot exits with 3, and says why" with scenarios {
   with_tool(() => {
     result = run_command("--dawn 100 --peak 100")
