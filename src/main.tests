@@ -1,5 +1,6 @@
 // These tests run the real main on a simulated machine.
-import server/scenarios { CommandResult, run_command }
+import server/scenarios { CommandResult, run_command, write_file }
+import ./plain_day { Request }
 
 fn with_tool(scene: fn()) {
   files = [("haiku", "warm slates\nthe iron remembers".bytes), ("empty", "".bytes)]
@@ -78,4 +79,42 @@ test "a bad command line exits with 2, before anything is printed" with scenario
     result = run_command(arguments)
     expect result.exit_code == 2 and result.stdout == "" and result.stderr.contains(message)
   })
+}
+
+fn expect_plain_day(arguments: Str, request: Request) {
+  printout = plain_day.expected("slates", request)
+  with_tool(() => {
+    write_file("verse", "slates")
+    expect run_command("verse {arguments}")
+      == CommandResult { exit_code: printout.exit_code, stdout: printout.lines.join("\n") + "\n" }
+  })
+}
+
+fn arguments_for(request: Request) -> Text {
+  "--seed {request.seed} --dawn {request.dawn} --peak {request.peak} --every {request.period}"
+    + if request.is_brief { " --brief" } else { "" }
+}
+
+test "the default day prints what the plain version says" with scenarios {
+  expect_plain_day("", Request { seed: 1, dawn: 18, peak: 62, period: 30, is_brief: false })
+}
+
+test "so do the extreme days" with scenarios {
+  request = each(
+    Request { seed: Int.min_value(), dawn: 0, peak: 100, period: Int.max_value(), is_brief: false },
+    Request { seed: 2, dawn: 50, peak: 100, period: 721, is_brief: false },
+    Request { seed: 3, dawn: 56, peak: 56, period: 1440, is_brief: true },
+    Request { seed: 4, dawn: 100, peak: 100, period: 1, is_brief: false },
+  )
+
+  expect_plain_day(arguments_for(request), request)
+}
+
+// Sweeps are slow in a test, so test/run.sh has the day with one each minute.
+type LongPeriod = Int where 120 <= it <= 1500
+
+test "so does any day" (seed: Int, a: Celsius, b: Celsius, period: LongPeriod, is_brief: Bool)
+    with scenarios {
+  request = Request { seed, dawn: min(a, b), peak: max(a, b), period, is_brief }
+  expect_plain_day(arguments_for(request), request)
 }

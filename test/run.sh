@@ -18,6 +18,7 @@ expect_count 1 'until the cool of evenfall.'
 seq 1 4000 > poem
 timeout 50 "$PROGRAM" poem --brief --dawn 0 --peak 100 --every 1 > out
 expect_count 1 STOPPED
+expect_count 1 '1,441 sweeps, '
 tail -n 4000 out | sed 's/^    //' | cmp - poem
 
 # Without retuning, the heat spoils the poem, and the exit code says so.

@@ -1,0 +1,142 @@
+// A plain version of a tended day, written from README.md, that says what the command should print.
+//
+// It sends no pulses, and works each plot out from the patch's softest and hardest cores. It takes
+// the cores and the weather from the program, and has to share no other code or constant with it.
+import ./loom
+import ./weather { Weather }
+
+pub data Request { seed: Int, dawn: Int, peak: Int, period: Int, is_brief: Bool }
+pub data Printout { exit_code: Int, lines: List<Text> }
+
+// The thresholds of the softest and the hardest core. Everything here is in milliamps.
+data Region { softest: Int, hardest: Int }
+data Square { row: Int, column: Int, margin: Int }
+
+fn Region.passes(self, row: Int, column: Int) -> Bool {
+  90 <= min(row, column)
+    and max(row, column) <= 400
+    and max(row, column) < @softest
+    and row + column >= @hardest
+}
+
+// The region is convex, and its edges face the square's upper and lower corners.
+fn Region.squares(self, margin: Int) -> List<Square> {
+  var squares = List<Square>()
+  for row in 90..=400 by 10 {
+    for column in 90..=400 by 10 {
+      if @passes(row + margin, column + margin) and @passes(row - margin, column - margin) {
+        squares.push(Square { row, column, margin })
+      }
+    }
+  }
+
+  squares
+}
+
+// Of the widest squares, the first that's nearest to their average.
+fn Region.middle(self) -> Square? {
+  var margin = 0
+  while not @squares(margin + 10).is_empty() { margin += 10 }
+  widest = @squares(margin)
+  widest.min_by(a => widest.sum(b => (a.row - b.row).pow(2) + (a.column - b.column).pow(2)))
+}
+
+fn Region.draw(self, middle: Square?, is_driving: Bool) -> List<Text> {
+  var lines: List<Text> = ["  column mA"]
+  for step in 0..32 {
+    column = 400 - 10 * step
+    var line = if column % 50 == 0 { "    {column} +" } else { "        |" }
+    for row in 90..=400 by 10 {
+      var mark = if @passes(row, column) { '*' } else { '.' }
+      if middle is some(square) {
+        away = max((row - square.row).abs(), (column - square.column).abs())
+        if away <= square.margin {
+          mark = if away == 0 and is_driving { '@' } else { '#' }
+        }
+      }
+
+      line.add(" {Char(mark)}")
+    }
+
+    lines.push(line)
+  }
+
+  lines.push("        +---+---------+---------+---------+---------+---------+---------+")
+  lines.push("  row mA   100       150       200       250       300       350       400")
+  lines.push("")
+  lines
+}
+
+fn why_stopped(middle: Square?) -> Text {
+  square = middle else return "no pair of currents works on the test patch"
+  limit = if square.margin < 40 { "40 mA safety allowance" } else { "50 mA needed to restart" }
+  "margin {square.margin} mA is under the {limit}"
+}
+
+// The poem is one line of plain text, which fits in one mat.
+pub fn expected(poem: Str, request: Request) -> Printout {
+  var lines: List<Text> = [
+    "A poem of {poem.size} bytes, 4,096 cores, and a test patch of 256 more.",
+    "The attic is {request.dawn}.0 °C at dawn, and will reach {request.peak}.0 °C.",
+  ]
+
+  if not request.is_brief {
+    lines.push("Plots:  . fails   * passes   # passes, within the margin   @ the chosen currents")
+  }
+
+  lines.push("")
+  grades = loom.weave(request.seed, poem.size).patch.grades.map(grade => Int(grade)).sorted()
+  weather = Weather(request.seed, 10 * request.dawn, 10 * request.peak)
+  var chosen: Square? = none, reason = "", swept_at = 0, sweeps = 0, readings = 0, skipped = 0
+  for minute in 0..=1440 {
+    tenths: Int = weather.at(minute)
+    is_due = minute % request.period == 0
+    if is_due or (tenths - swept_at).abs() >= 50 {
+      fall = (4 * (tenths - 200)).floor_div(10)
+      region = Region { softest: grades[0] - fall, hardest: grades[255] - fall }
+      middle = region.middle()
+      was_stopped = minute > 0 and chosen is none
+      var verdict = ""
+      if middle is some(square) and square.margin >= if was_stopped { 50 } else { 40 } {
+        has_moved = chosen is some(last) and (last.row, last.column) != (square.row, square.column)
+        verb = if was_stopped {
+          "RESTARTED at"
+        } else if has_moved {
+          "retuned to"
+        } else {
+          "driving at"
+        }
+
+        verdict = "{verb} row {square.row} mA, column {square.column} mA, margin {square.margin} mA"
+        chosen = square
+      } else {
+        reason = why_stopped(middle)
+        verdict = if was_stopped { "still stopped: {reason}" } else { "STOPPED: {reason}" }
+        chosen = none
+      }
+
+      if not is_due { verdict.add(" (early sweep)") }
+      time = "{((minute + 360) % 1440 / 60).zero_pad(2)}:{(minute % 60).zero_pad(2)}"
+      lines.push("{time} {"{tenths / 10}".pad_start(3)}.{tenths % 10} °C  {verdict}")
+      if not request.is_brief { lines.append(region.draw(middle, chosen is not none)) }
+      swept_at = tenths
+      sweeps += 1
+    }
+
+    if chosen is not none { readings += 1 } else if minute == 0 { break } else { skipped += 1 }
+  }
+
+  if request.is_brief { lines.push("") }
+  lines.push(
+    "{sweeps.with_noun("sweep", "sweeps")}, {readings.with_noun("reading", "readings")} of the poem, {skipped} skipped while stopped."
+  )
+  if readings == 0 {
+    lines.push("The poem was never stored: {reason}.")
+  } else if chosen is none {
+    lines.push("The day ends with the poem out of reach: {reason}.")
+  } else {
+    lines.append(["At dawn, the poem reads as it was written:", "", "    {poem}"])
+  }
+
+  Printout { exit_code: if chosen is none { 3 } else { 0 }, lines }
+}
