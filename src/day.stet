@@ -124,7 +124,17 @@ pub fn run_untended(
   claim before memory.write { memory.write never called and memory.read never called }
   claim never uses Plane.pulse except [Controller.tick, memory.read, memory.write]
 
-  // The verdict is true of the last reading, and the cores gave that reading.
+  // The cores meet each minute's weather in turn, and then that minute's reading.
+  claim before memory.read(cores, _, _, _) {
+    memory.read.calls.size <= day_minutes
+      and cores.temperature == weather.at(memory.read.calls.size)
+  }
+
+  claim result.readings == memory.read.calls.size
+  claim if result.ending is :intact(_) { result.readings == day_minutes + 1 }
+  claim if result.ending is :damaged(minute, _) { result.readings == minute + 1 }
+
+  // The verdict is true of the reading that it shows, and the cores gave that reading.
   claim if result.ending is :intact(reading) { reading == poem }
   claim if result.ending is :damaged(_, reading) { reading != poem }
   claim if result.ending is :intact(reading) | :damaged(_, reading) {
@@ -143,6 +153,10 @@ pub fn run_untended(
   memory.write(edit store, 0, poem, drive)
   var outcome = Outcome { ending: :never_stored(:not_swept), sweeps: 1 }
   for minute in 0..day_minutes + 1 {
+    invariant memory.read.calls.size == minute and outcome.readings == minute
+    invariant outcome.ending is not :damaged(_, _)
+    invariant minute > 0 or outcome.ending is :never_stored(_)
+
     store.set_temperature(weather.at(minute))
     outcome.record(minute, memory.read(edit store, 0, poem.size, drive), poem)
     if outcome.ending is :damaged(_, _) { break }

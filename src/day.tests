@@ -52,3 +52,17 @@ test "without retuning, the poem survives a mild day, but not a hot morning" {
   expect untended_day(180, 620).ending is :damaged(minute, _) and 3 * 60 < minute < 6 * 60
   expect untended_day(700, 800).ending is :never_stored(:too_narrow(_))
 }
+
+test "an untended mat spoils in the minute that a half current can switch its softest core" {
+  seed = each(1, 2)
+  poem = List.filled(512, u8(0b0101_0101))
+  weave = loom.weave(seed, poem.size)
+  weather = Weather(seed, 180, 620)
+  softest = weave.store.grades.min() else panic("the store has a mat")
+
+  // Both half currents are 300 mA at dawn.
+  var first = 0
+  while plane.threshold(softest, weather.at(first)) > 300 { first += 1 }
+  expect run_untended(poem, weave, weather, (_, _, _) => {}).ending is :damaged(minute, _)
+    and minute == first
+}

@@ -66,6 +66,35 @@ test "a day that ends with the poem out of reach exits with 3, and says why" wit
   })
 }
 
+test "an untended day shows its first wrong reading, and exits with 1" with scenarios {
+  with_tool(() => {
+    expect run_command("haiku -b --untended --every 1") == CommandResult {
+      exit_code: 1,
+      stdout: """
+        A poem of 30 bytes, 4,096 cores, and a test patch of 256 more.
+        The attic is 18.0 °C at dawn, and will reach 62.0 °C.
+
+        06:00  18.0 °C  driving at row 300 mA, column 300 mA, margin 80 mA
+
+        1 sweep, 243 readings of the poem, 0 skipped while stopped.
+        At 10:02, the poem is DAMAGED:
+
+            ��������tes
+            the�iron re�emcers
+
+        """,
+    }
+  })
+}
+
+test "if the heat never changes, tending makes no difference" with scenarios {
+  degrees = each(20, 70, 100)
+  with_tool(() => {
+    still_day = "haiku --dawn {degrees} --peak {degrees}"
+    expect run_command("{still_day} --untended") == run_command("{still_day} --every 2000")
+  })
+}
+
 test "a bad command line exits with 2, before anything is printed" with scenarios {
   (arguments, message) = each(
     ("missing", "no such file or folder"),
