@@ -36,6 +36,11 @@ pub table margin_needed(state: State) -> Int {
   :stopped(_)                         => restart_margin
 }
 
+// Other claims rely on that table, so this ties it to the numbers that README.md gives.
+claim every state: State {
+  margin_needed(state) == if state is :stopped(:nothing_passes | :too_narrow(_)) { 50 } else { 40 }
+}
+
 pub data Sweep { cause: Cause, shmoo: Shmoo, before: State, after: State }
 
 // Whether every core would work at this temperature, even if both currents were off by `spare`.
@@ -79,6 +84,7 @@ pub fn Controller.tick(edit self, minute: Size, temperature: Temperature) -> Swe
   claim @store.bits == old @store.bits
   claim @store.temperature == temperature and @patch.temperature == temperature
   claim @swept_at == if result is none { old @swept_at } else { temperature }
+  claim @period == old @period
 
   // It never stops without real heat.
   claim if result is some(sweep) and temperature < runs_below {
@@ -89,8 +95,7 @@ pub fn Controller.tick(edit self, minute: Size, temperature: Temperature) -> Swe
   claim never uses Plane.pulse except [shmoo.sweep]
   claim before shmoo.sweep(swept) { swept.grades == old @patch.grades }
 
-  claim (result is not none)
-    == (minute % @period == 0 or (temperature - old @swept_at).abs() >= max_drift)
+  claim (result is not none) == (minute % @period == 0 or (temperature - old @swept_at).abs() >= 50)
   claim if result is some(sweep) {
     sweep.before == old @state
       and sweep.after == @state

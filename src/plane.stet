@@ -23,6 +23,9 @@ pub data Drive { row: Milliamps, column: Milliamps }
 
 // Every threshold falls by 4 mA for each degree.
 pub fn threshold(grade: Grade, temperature: Temperature) -> Int {
+  // It's the grade at 20 °C, and on the line through that point, rounded up to a whole milliamp.
+  claim 0 <= 10 * (result - grade) + 4 * (temperature - 200) < 10
+
   Int(grade) + 80 - temperature * 2 / 5
 }
 
@@ -38,7 +41,7 @@ pub type Plane {
 // Every core starts at 0, and at 20 °C.
 pub fn Plane.new(take grades: List<Grade>) -> Plane {
   require grades.size > 0
-  claim result.grades == old grades
+  claim result.grades == old grades and not result.bits.has(true)
 
   softest = grades.min() else panic("a plane has at least one core")
   bits = List.filled(grades.size, false)

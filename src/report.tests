@@ -57,3 +57,7 @@ test "no currents are marked as chosen during a stop" {
 test "a poem can't command the terminal" {
   expect quoted(concat(["é\tb\r\n\n", [0x1b, 0xff], "[2J"])) == "    é    b\n\n    ��[2J\n"
 }
+
+test "nor can any other bytes" (bytes: List<u8>, text: Text) {
+  expect quoted(concat([bytes, text])).chars.all(c => c == '\n' or not c.is_unsafe_to_print())
+}

@@ -1,11 +1,15 @@
 // Finds the middle of a shmoo plot's passing region: the center of the largest square of passes.
-import ./shmoo { Level, Setting, Shmoo, level_milliamps, levels }
+import ./shmoo { Level, Setting, Shmoo, current_at, level_milliamps, levels }
 
 // `reach` is how many levels the square extends on each side of its center.
 pub data Middle { setting: Setting, reach: Level }
 
 // How far both currents can stray, in any direction, and still pass.
-pub fn Middle.margin(self) -> Int { @reach * level_milliamps }
+pub fn Middle.margin(self) -> Int {
+  claim result == current_at(@reach) - current_at(0)
+
+  @reach * level_milliamps
+}
 
 // Whether a square lies on the plot and holds only passes. What wasn't swept isn't trusted.
 pub spec fn is_clear(shmoo: Shmoo, center: Setting, reach: Int) -> Bool {

@@ -15,6 +15,11 @@ test "even the wildest day changes by at most half a degree a minute" {
   }
 }
 
+test "a cloud keeps out at most a tenth of an hour's heat" (seed: Int) {
+  weather = Weather(seed, 0, 1000)
+  for hour, heat in clear_day { expect 9 * heat <= 10 * weather.at(60 * hour) <= 10 * heat }
+}
+
 test "the seed moves the clouds" {
   expect Weather(1, 180, 600) == Weather(1, 180, 600)
   expect Weather(1, 180, 600) != Weather(2, 180, 600)

@@ -14,6 +14,12 @@ expect_count 1 STOPPED
 expect_count 1 RESTARTED
 expect_count 1 'until the cool of evenfall.'
 
+# It's always the same day, and the one that README.md shows.
+expect_count 2 '06:00  18.0 °C  driving at row 300 mA, column 300 mA, margin 80 mA'  # Both dawns.
+expect_count 1 '10:00  38.9 °C  retuned to row 230 mA, column 230 mA, margin 50 mA'
+expect_count 1 '14:00  60.5 °C  STOPPED: margin 30 mA is under the 40 mA safety allowance'
+expect_count 1 '18:30  47.3 °C  RESTARTED at row 210 mA, column 210 mA, margin 50 mA'
+
 # A poem that spans many mats comes back whole from the wildest day, with a sweep every minute.
 seq 1 4000 > poem
 timeout 50 "$PROGRAM" poem --brief --dawn 0 --peak 100 --every 1 > out
