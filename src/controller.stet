@@ -110,7 +110,7 @@ pub fn Controller.tick(edit self, minute: Size, temperature: Temperature) -> Swe
 
   @store.set_temperature(temperature)
   @patch.set_temperature(temperature)
-  cause = try sweep_cause(minute, @period, temperature - @swept_at)
+  cause = try sweep_cause(minute, @period, (temperature - @swept_at).abs())
 
   plot = shmoo.sweep(edit @patch)
   before = @state
@@ -157,7 +157,7 @@ proof fn cool_cores_have_margin(plot: Shmoo, patch: Plane) {
 }
 
 fn sweep_cause(minute: Size, period: Minutes, drift: Int) -> Cause? {
-  if minute % period == 0 { :schedule } else if drift.abs() >= max_drift { :drift } else { none }
+  if minute % period == 0 { :schedule } else if drift >= max_drift { :drift } else { none }
 }
 
 spec fn is_widest(plot: Shmoo, middle: Middle) -> Bool {

@@ -166,6 +166,8 @@ pub fn run_untended(
 }
 
 fn Outcome.record(edit self, minute: Minute, take reading: List<u8>, poem: [u8]) {
+  require @readings <= day_minutes
+
   @readings += 1
   @ending = if reading == poem { :intact(reading) } else { :damaged(minute, reading) }
 }

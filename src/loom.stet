@@ -15,6 +15,7 @@ pub spec fn stands_for(patch: Plane, store: Plane) -> Bool {
 
 // The store gets as many whole mats as these bytes need, and at least one.
 pub fn weave(seed: Int, bytes: Size) -> Weave {
+  proved require bytes <= 1 << 48  // No list is longer.
   claim result.store.bits.size >= 8 * bytes and stands_for(result.patch, result.store)
 
   var bag = random.stream(seed, 0)

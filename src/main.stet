@@ -1,4 +1,6 @@
 // attic [POEM]: keeps a poem in simulated core memory through a hot day.
+must not panic
+
 import cli
 import io
 import ./controller { Controller, Minutes, Sweep }

@@ -39,10 +39,14 @@ pub fn find_middle(shmoo: Shmoo) -> Middle? {
 
 fn clear_centers(shmoo: Shmoo, reach: Level) -> List<Setting> {
   claim every center: Setting { result.has(center) == is_clear(shmoo, center, reach) }
+  claim result.size <= levels * levels
 
   var centers = List<Setting>()
   for row in 0..levels {
+    invariant centers.size <= row * levels
+
     for column in 0..levels {
+      invariant centers.size <= row * levels + column
       invariant every done: Setting {
         is_done = done.row < row or (done.row == row and done.column < column)
         centers.has(done) == (is_done and is_clear(shmoo, done, reach))
@@ -80,6 +84,7 @@ fn passes_around(shmoo: Shmoo, center: Setting, reach: Level) -> Bool {
 
 // Breaks a tie by choosing the setting that's nearest to the average of them all.
 fn most_central(settings: [Setting]) -> Setting? {
+  require settings.size <= levels * levels
   claim if result is some(chosen) { settings.has(chosen) } else { settings.is_empty() }
 
   row_total = settings.sum(setting => Int(setting.row))
