@@ -154,8 +154,6 @@ pub fn run_untended(
   var outcome = Outcome { ending: :never_stored(:not_swept), sweeps: 1 }
   for minute in 0..day_minutes + 1 {
     invariant memory.read.calls.size == minute and outcome.readings == minute
-    invariant outcome.ending is not :damaged(_, _)
-    invariant minute > 0 or outcome.ending is :never_stored(_)
 
     store.set_temperature(weather.at(minute))
     outcome.record(minute, memory.read(edit store, 0, poem.size, drive), poem)

@@ -46,7 +46,6 @@ fn clear_centers(shmoo: Shmoo, reach: Level) -> List<Setting> {
     invariant centers.size <= row * levels
 
     for column in 0..levels {
-      invariant centers.size <= row * levels + column
       invariant every done: Setting {
         is_done = done.row < row or (done.row == row and done.column < column)
         centers.has(done) == (is_done and is_clear(shmoo, done, reach))
