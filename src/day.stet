@@ -120,7 +120,8 @@ pub fn run_untended(
   require weave.store.bits.size >= 8 * poem.size
   proved require stands_for(weave.patch, weave.store)
 
-  // Here too the poem is written once, before any reading.
+  // Here too the poem is stored on any cool morning, just once, and before any reading.
+  claim if weather.dawn < runs_below { result.ending is not :never_stored(_) }
   claim before memory.write { memory.write never called and memory.read never called }
   claim never uses Plane.pulse except [Controller.tick, memory.read, memory.write]
 
@@ -134,7 +135,8 @@ pub fn run_untended(
   claim if result.ending is :intact(_) { result.readings == day_minutes + 1 }
   claim if result.ending is :damaged(minute, _) { result.readings == minute + 1 }
 
-  // The verdict is true of the reading that it shows, and the cores gave that reading.
+  // Nothing stops it. The verdict is true of the reading that it shows, which the cores gave.
+  claim result.ending is not :out_of_reach(_)
   claim if result.ending is :intact(reading) { reading == poem }
   claim if result.ending is :damaged(_, reading) { reading != poem }
   claim if result.ending is :intact(reading) | :damaged(_, reading) {

@@ -76,7 +76,11 @@ fn main() -> u8 {
       and is_asked_for(poem, weave.store, weather)
   }
 
-  // The exit code tells the truth about it.
+  // The exit code tells the truth about it, and only bad input keeps it from being run.
+  claim day.run called
+    or day.run_untended called
+    or cli.read<Options> failed _
+    or read_poem failed _
   claim every day.run returned outcome { is_exit_for(result, outcome.ending) }
   claim every day.run_untended returned outcome { is_exit_for(result, outcome.ending) }
 
