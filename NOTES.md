@@ -12,12 +12,14 @@
 4. The plot tells the truth about which currents work, and the controller moves to the middle of those that do.
 5. When too little margin remains, the controller stops driving the memory and says why. It never stops without cause.
 6. Whatever the weather, the controller never damages my poem.
+7. The cores keep my poem by themselves. It's written once, and they still hold it when the day ends, even during a stop.
+8. The command runs the day that I asked for, and exits with 0 only if my poem was read back intact at its end.
 
 ## Other rules that a user would notice
 - A day is 1,441 readings, since both dawns count. Scheduled sweeps are counted from 06:00, and an early sweep doesn't move them.
 - Only currents from 90 to 400 mA are swept, in steps of 10 mA, and the edge of the plot counts as a failure.
 - If the first sweep finds too little margin, the run ends there, since dawn is the coolest time of the day.
 - Temperatures outside 0 to 100 °C are refused, because the magnetic model doesn't cover them.
-- A poem is any bytes, and may be empty. When it's printed, a tab becomes four spaces, and other control characters and invalid UTF-8 become U+FFFD.
+- A poem is any bytes, and may be empty. When it's printed, a tab becomes four spaces, CR LF becomes LF, a leading byte order mark is dropped, and other control characters, direction marks and invalid UTF-8 become U+FFFD.
 - `--untended` sweeps only at dawn, so it ignores `--every`. It ends at the first wrong reading, and prints that.
 - The same options always give the same day.

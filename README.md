@@ -39,18 +39,57 @@ poem of 100 KB about eight seconds.
 
 ## What's proved
 These hold for every poem, seed and sequence of temperatures that the model allows.
-- A pulse switches exactly the cores whose thresholds it reaches, and is sensed only if one switched.
+
+**The cores**
+- A threshold falls by 4 mA a degree. A pulse switches exactly the cores whose thresholds it reaches,
+  and is sensed only if one switched.
 - With currents inside the working margin, a read returns what's stored and leaves every core as it
   was, and a write stores its bytes and changes no other core.
-- Sweeping and retuning change no bit of the memory.
+
+**The controller**
+- It sweeps exactly when the schedule or 5 °C of drift calls for it. Sweeping and retuning pulse only
+  the patch, and change no bit of the memory.
 - A sweep records a pass exactly where the currents work for every core of the patch.
-- The controller chooses the center of a largest square of passes. It stops exactly when that margin
-  is under what's needed, and the reason that it records is true of the sweep.
-- While it's stopped, reads and writes are refused, and send no pulse. Otherwise they succeed, with
-  currents at least 20 mA inside the memory's own margin. So no reading on a tended day is wrong.
+- It chooses the center of a largest square of passes, and the memory has at least that margin too.
+  It stops exactly when the margin is under 40 mA, or 50 mA after a stop, and the reason that it
+  records is true of the sweep.
+- It never stops below 55 °C, and a sweep below 45 °C always restarts it.
+- While it's stopped, reads and writes are refused with that reason, and send no pulse. Otherwise
+  they succeed, with the chosen currents, which are at least 20 mA inside the memory's own margin.
+
+**A tended day**
+- The poem is written once, before any reading. Each minute the cores then take the weather's
+  temperature, and the poem is read unless the controller is stopped. No reading is wrong, and the
+  counts of readings made and skipped are exact.
+- Once the poem is stored, the cores still hold it when the day ends, even if that's during a stop.
+- If the dawn is under 55 °C, the poem is stored. If the peak is too, no reading is skipped. If the
+  dawn is at most 40 °C, the day ends with the poem read back intact, however hot the afternoon.
+
+**The command**
+- It runs a day unless the command line or the poem's file is refused. The seed goes to both the
+  cores and the clouds, and `--dawn`, `--peak`, `--every` and `--untended` choose the day.
+- The exit code is 0, 1 or 3 according to how that day ended. The closing text of a day without the
+  poem ends with the controller's reason.
+- An untended day also writes the poem once, and reads it each minute. It calls the poem damaged only
+  for a wrong reading that the cores gave.
+- Its own code never panics.
+
+## Where the proofs stop
+- They're about this model. They rest on the patch holding a match for the memory's extreme cores,
+  which is proved of the weaving, and on both planes being at one temperature.
+- A stop is judged on the patch, whose other cores may be more extreme than any in the memory. So it
+  can come a little before the memory itself needs it.
+- They end at the values that the day hands over for printing, so what appears on the terminal is
+  only tested.
+- They don't cover time, running out of memory on a huge poem, or output that can't be written, which
+  ends the command with 101.
 
 ## What's only tested
-The threshold's formula, the drivers' currents and the margin that's needed to run or restart, which
-the proofs take as given; which of several equally wide squares is chosen; that the day reads the
-poem every minute; the shape of the weather; the drawing of the plots and the wording of the
-messages; the command line; `--untended`; and speed. A few indexes and sums are checked at run time.
+All that a tended day prints is compared with a plain version, src/plain_day.tests, for the default
+day, a few extreme ones, and generated ones with sweeps at least two hours apart. That covers the
+plots, the wording, the count of sweeps, the drivers' currents, and which of several equally wide
+squares is chosen. The plain version takes its cores and weather from the program.
+
+Other tests cover how the cores' grades are spread; the weather between dawn and the peak, and back;
+parsing the command line and reading the file; making the poem safe to print; when an untended poem
+spoils, and how that's printed; and speed. No rule relies on a check at run time.
