@@ -70,12 +70,12 @@ These hold for every poem, seed and sequence of temperatures that the model allo
   cores and the clouds, and `--dawn`, `--peak`, `--every` and `--untended` choose the day.
 - The exit code is 0, 1 or 3 according to how that day ended. The closing text of a day without the
   poem ends with the controller's reason.
-- An untended day also writes the poem once, and reads it each minute. It calls the poem damaged only
-  for a wrong reading that the cores gave.
+- An untended day also stores the poem if the dawn is under 55 °C. It writes it once, reads it each
+  minute, and calls it damaged only for a wrong reading that the cores gave.
 - Its own code never panics.
 
 ## Where the proofs stop
-- They're about this model. They rest on the patch holding a match for the memory's extreme cores,
+- They're about this model. They rest on the patch holding cores as extreme as the memory's,
   which is proved of the weaving, and on both planes being at one temperature.
 - A stop is judged on the patch, whose other cores may be more extreme than any in the memory. So it
   can come a little before the memory itself needs it.

@@ -123,6 +123,7 @@ pub fn run_untended(
   // Here too the poem is stored on any cool morning, just once, and before any reading.
   claim if weather.dawn < runs_below { result.ending is not :never_stored(_) }
   claim before memory.write { memory.write never called and memory.read never called }
+  claim before memory.read { memory.write(_, 0, poem, _) returned _ }
   claim never uses Plane.pulse except [Controller.tick, memory.read, memory.write]
 
   // The cores meet each minute's weather in turn, and then that minute's reading.
