@@ -55,6 +55,10 @@ spec fn is_asked_for(poem: [u8], store: Plane, weather: Weather) -> Bool {
 
 fn main() -> u8 {
   // The day is the one that was asked for.
+  claim before read_poem(file) {
+    any cli.read<Options> returned options { file == options.poem }
+  }
+
   claim before loom.weave(seed, _) {
     any cli.read<Options> returned options { seed == options.seed }
   }
@@ -81,6 +85,7 @@ fn main() -> u8 {
     or day.run_untended called
     or cli.read<Options> failed _
     or read_poem failed _
+  claim if read_poem failed _ { result == 2 }
   claim every day.run returned outcome { is_exit_for(result, outcome.ending) }
   claim every day.run_untended returned outcome { is_exit_for(result, outcome.ending) }
 
@@ -115,5 +120,15 @@ fn print_sweep(minute: Minute, temperature: Temperature, sweep: Sweep, is_brief:
 }
 
 fn read_poem(file: cli.File?) -> List<u8> {
+  // The poem is the named file, byte for byte, or else the built-in one.
+  claim fails == (io.read failed _)
+  claim if succeeds {
+    if file is some(named) {
+      any io.read(path, _) returned contents { path == named.path() and result == contents }
+    } else {
+      result == default_poem
+    }
+  }
+
   if file is some(named) { io.read(named.path()) } else { copy default_poem }
 }

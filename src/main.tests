@@ -33,6 +33,17 @@ test "each sweep has a plot, and an empty poem is a poem" with scenarios {
   with_tool(() => {
     result = run_command("empty --peak 20 --every 720")
     expect result.exit_code == 0 and result.stdout.count("  column mA\n") == 3
+    expect result.stdout.starts_with("A poem of 0 bytes, ")
+    expect result.stdout.ends_with("the poem reads as it was written:\n\n")
+  })
+}
+
+test "a poem needn't be text, and none of its bytes is dropped" with scenarios {
+  with_tool(() => {
+    write_file("bytes", concat([" a", [0, 0xff], "b\r\n"]))
+    result = run_command("bytes -b --peak 20 --every 1440")
+    expect result.exit_code == 0 and result.stdout.starts_with("A poem of 7 bytes, ")
+    expect result.stdout.ends_with("as it was written:\n\n     a��b\n")
   })
 }
 
@@ -98,6 +109,7 @@ test "if the heat never changes, tending makes no difference" with scenarios {
 test "a bad command line exits with 2, before anything is printed" with scenarios {
   (arguments, message) = each(
     ("missing", "no such file or folder"),
+    (".", "it's a folder"),
     ("--peak 101", "--peak"),
     ("--dawn -1", "--dawn"),
     ("--every 0", "--every"),

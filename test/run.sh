@@ -12,6 +12,8 @@ timeout 20 "$PROGRAM" > out
 expect_count 49 '  column mA'
 expect_count 1 STOPPED
 expect_count 1 RESTARTED
+expect_count 1 'A poem of 433 bytes, '
+expect_count 1 'What the Cores Keep'
 expect_count 1 'until the cool of evenfall.'
 
 # It's always the same day, and the one that README.md shows.
@@ -26,6 +28,12 @@ timeout 50 "$PROGRAM" poem --brief --dawn 0 --peak 100 --every 1 > out
 expect_count 1 STOPPED
 expect_count 1 '1,441 sweeps, '
 tail -n 4000 out | sed 's/^    //' | cmp - poem
+
+# So does one of 100 KB, the largest that README.md mentions.
+seq 1 18518 > poem
+timeout 120 "$PROGRAM" poem --brief > out
+expect_count 1 'A poem of 100,002 bytes, '
+tail -n 18518 out | sed 's/^    //' | cmp - poem
 
 # Without retuning, the heat spoils the poem, and the exit code says so.
 code=0
