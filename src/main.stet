@@ -89,6 +89,16 @@ fn main() -> u8 {
   claim every day.run returned outcome { is_exit_for(result, outcome.ending) }
   claim every day.run_untended returned outcome { is_exit_for(result, outcome.ending) }
 
+  // So does the closing text, which is about that day and is the last thing printed.
+  claim before report.closing(reported) {
+    any day.run returned outcome { outcome == reported }
+      or any day.run_untended returned outcome { outcome == reported }
+  }
+
+  claim cli.read<Options> failed _ or read_poem failed _ or any report.closing returned text {
+    last Console.print(line) returned _ and line == text.trim_suffix("\n")
+  }
+
   options = cli.read<Options>("attic") catch e { return cli.report(e) }
   poem = read_poem(options.poem) catch e { return io.report(2, "attic: {e}") }
 

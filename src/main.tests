@@ -38,6 +38,13 @@ test "each sweep has a plot, and an empty poem is a poem" with scenarios {
   })
 }
 
+test "a poem's last blank lines are printed too" with scenarios {
+  with_tool(() => {
+    write_file("verse", "slates \n\n\n")
+    expect run_command("verse -b --peak 20 --every 1440").stdout.ends_with("\n    slates \n\n\n")
+  })
+}
+
 test "a poem needn't be text, and none of its bytes is dropped" with scenarios {
   with_tool(() => {
     write_file("bytes", concat([" a", [0, 0xff], "b\r\n"]))

@@ -109,6 +109,11 @@ pub fn closing(outcome: Outcome) -> Text {
     result.ends_with(": {stop_text(reason)}.\n")
   }
 
+  // Any other day ends by quoting the reading that it was judged on.
+  claim if outcome.ending is :intact(reading) | :damaged(_, reading) {
+    result.ends_with(quoted(reading))
+  }
+
   tally = "{outcome.sweeps.with_noun("sweep", "sweeps")}, "
     + "{outcome.readings.with_noun("reading", "readings")} of the poem, "
     + "{outcome.skipped} skipped while stopped."

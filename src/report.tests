@@ -54,6 +54,14 @@ test "no currents are marked as chosen during a stop" {
   expect not plot(sweeps_at([each(600, 1000)])[0]).contains("@")
 }
 
+test "a poem keeps its own spaces and blank lines" {
+  expect quoted("\n  a  b \n \n\n") == "\n      a  b \n     \n\n"
+}
+
+test "a leading byte order mark is dropped, and a direction mark is replaced" {
+  expect quoted("\u{feff}a\u{202e}b") == "    a�b\n"
+}
+
 test "a poem can't command the terminal" {
   expect quoted(concat(["é\tb\r\n\n", [0x1b, 0xff], "[2J"])) == "    é    b\n\n    ��[2J\n"
 }
