@@ -1,8 +1,8 @@
 // Runs a day in the attic. The poem is stored at dawn, and read back every minute.
-import ./controller { Controller, Stop, Sweep, max_drift, restarts_below, runs_below }
+import ./controller { Controller, Stop, Sweep, has_margin, max_drift, restarts_below, runs_below }
 import ./loom { Weave, stands_for }
 import ./memory { holds }
-import ./plane { Plane, Temperature }
+import ./plane { Drive, Plane, Temperature }
 import ./weather { Minute, Weather, day_minutes }
 
 pub type Ending =
@@ -109,6 +109,27 @@ pub fn run(
   outcome
 }
 
+// Whether these are the currents that the day's only sweep chose.
+spec fn is_dawn_drive(drive: Drive) -> Bool {
+  Controller.tick.calls.size == 1
+    and any Controller.tick returned some(sweep) {
+      sweep.after is :driving(middle) and drive == middle.setting.drive()
+    }
+}
+
+// Whether nothing but the temperature has changed since the cores were last written or read.
+spec fn is_as_left(cores: Plane) -> Bool {
+  if memory.read called {
+    last memory.read(left, _, _, _) returned _
+      and left.bits == cores.bits
+      and left.grades == cores.grades
+  } else {
+    any memory.write(left, _, _, _) returned _ {
+      left.bits == cores.bits and left.grades == cores.grades
+    }
+  }
+}
+
 // The same day without the controller's care, to show what it's for. The currents are chosen at
 // dawn and never changed, and the day ends at the first wrong reading.
 pub fn run_untended(
@@ -132,6 +153,15 @@ pub fn run_untended(
       and cores.temperature == weather.at(memory.read.calls.size)
   }
 
+  // They're the woven cores, left as the last call left them, and driven with the dawn's currents.
+  claim before memory.write(cores, _, _, drive) {
+    cores.grades == old weave.store.grades
+      and cores.temperature == weather.dawn
+      and is_dawn_drive(drive)
+  }
+
+  claim before memory.read(cores, _, _, drive) { is_as_left(cores) and is_dawn_drive(drive) }
+
   claim result.readings == memory.read.calls.size
   claim if result.ending is :intact(_) { result.readings == day_minutes + 1 }
   claim if result.ending is :damaged(minute, _) { result.readings == minute + 1 }
@@ -141,8 +171,16 @@ pub fn run_untended(
   claim if result.ending is :intact(reading) { reading == poem }
   claim if result.ending is :damaged(_, reading) { reading != poem }
   claim if result.ending is :intact(reading) | :damaged(_, reading) {
-    any memory.read returned given { given == reading }
+    last memory.read returned reading
   }
+
+  // No wrong reading is passed over, and only real heat causes one. The allowance alone covers
+  // 10 °C of warming.
+  claim before memory.read {
+    every memory.read returned reading { reading == poem }
+  }
+
+  claim if weather.peak - weather.dawn <= 100 { result.ending is not :damaged(_, _) }
 
   var tender = Controller(weave, day_minutes)
   sweep = tender.tick(0, weather.at(0)) else panic("a sweep is always due at dawn")
@@ -157,8 +195,13 @@ pub fn run_untended(
   var outcome = Outcome { ending: :never_stored(:not_swept), sweeps: 1 }
   for minute in 0..day_minutes + 1 {
     invariant memory.read.calls.size == minute and outcome.readings == minute
+    invariant has_margin(store, weather.dawn, drive, 40)
+    invariant if weather.peak - weather.dawn <= 100 {
+      holds(store.bits, 0, poem) and outcome.ending is not :damaged(_, _)
+    }
 
     store.set_temperature(weather.at(minute))
+    prove if weather.peak - weather.dawn <= 100 { store.works_with(drive) }
     outcome.record(minute, memory.read(edit store, 0, poem.size, drive), poem)
     if outcome.ending is :damaged(_, _) { break }
   }
