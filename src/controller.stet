@@ -81,7 +81,7 @@ pub fn Controller.new(take weave: Weave, period: Minutes) -> Controller {
 
 // Brings both planes to this minute's temperature, and sweeps and retunes if that's due.
 pub fn Controller.tick(edit self, minute: Size, temperature: Temperature) -> Sweep? {
-  claim @store.bits == old @store.bits
+  claim @store.bits == old @store.bits and @store.grades == old @store.grades
   claim @store.temperature == temperature and @patch.temperature == temperature
   claim @swept_at == if result is none { old @swept_at } else { temperature }
   claim @period == old @period
@@ -94,6 +94,10 @@ pub fn Controller.tick(edit self, minute: Size, temperature: Temperature) -> Swe
   // Only the patch is pulsed, so the memory isn't even disturbed and put back.
   claim never uses Plane.pulse except [shmoo.sweep]
   claim before shmoo.sweep(swept) { swept.grades == old @patch.grades }
+
+  // The plot comes from those pulses. It isn't worked out from the cores' thresholds.
+  claim if result is some(sweep) { last shmoo.sweep returned plot and plot == sweep.shmoo }
+  claim never uses threshold except [Plane.pulse]
 
   claim (result is not none) == (minute % @period == 0 or (temperature - old @swept_at).abs() >= 50)
   claim if result is some(sweep) {
@@ -203,6 +207,10 @@ pub fn Controller.read(edit self, address: Size, size: Size) -> List<u8> fails S
   claim before memory.read(cores, _, _, drive) { is_tuned_to(old @state, cores, drive) }
   claim never uses Plane.pulse except [memory.read]
 
+  // They're the memory's own cores, as warm as they are now, and nothing is put back afterwards.
+  claim before memory.read(cores, _, _, _) { identical(cores, old @store) }
+  claim every memory.read(left, _, _, _) returned _ { identical(left, @store) }
+
   drive = @drive()
   memory.read(edit @store, address, size, drive)
 }
@@ -215,6 +223,8 @@ pub fn Controller.write(edit self, address: Size, bytes: [u8]) fails Stop {
   claim if old @state is :stopped(_) { Plane.pulse never called }
   claim before memory.write(cores, _, _, drive) { is_tuned_to(old @state, cores, drive) }
   claim never uses Plane.pulse except [memory.write]
+  claim before memory.write(cores, _, _, _) { identical(cores, old @store) }
+  claim every memory.write(left, _, _, _) returned _ { identical(left, @store) }
 
   drive = @drive()
   memory.write(edit @store, address, bytes, drive)

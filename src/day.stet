@@ -43,6 +43,7 @@ pub fn run(
 
   claim never uses Plane.pulse except [Controller.tick, Controller.read, Controller.write]
   claim never uses memory.write except [Controller.write]
+  claim tender.store.grades == old tender.store.grades
 
   // What's reported is what the cores gave.
   claim if result.ending is :intact(reading) { last Controller.read returned reading }

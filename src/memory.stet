@@ -97,6 +97,11 @@ inline fn read_bit(edit cores: Plane, at: Size, drive: Drive) -> Bool {
   claim cores.is_like(old cores)
   claim if cores.works_with(drive) { cores.bits == old cores.bits and result == cores.bits[at] }
 
+  // The bit comes from the sense wire, as the core is cleared.
+  claim any Plane.pulse(_, aimed_at, stored, _) returned sensed {
+    aimed_at == at and not stored and sensed == result
+  }
+
   bit = cores.pulse(at, false, drive)
   if bit { _ = cores.pulse(at, true, drive) }
   bit
@@ -110,6 +115,8 @@ inline fn write_bit(edit cores: Plane, at: Size, bit: Bool, drive: Drive) {
       cores.bits[core] == if core == at { bit } else { (old cores.bits)[core] }
     }
   }
+
+  claim Plane.pulse(_, at, bit, drive) called  // It can't know that the core is already right.
 
   _ = cores.pulse(at, bit, drive)
 }
