@@ -18,6 +18,10 @@ pub fn weave(seed: Int, bytes: Size) -> Weave {
   proved require bytes <= 1 << 48  // No list is longer.
   claim result.store.bits.size >= 8 * bytes and stands_for(result.patch, result.store)
 
+  // Those two are matches for cores of the store, so they call for no stop that it doesn't need.
+  claim result.store.grades.has(result.patch.grades[0])
+  claim result.store.grades.has(result.patch.grades[1])
+
   var bag = random.stream(seed, 0)
   store_grades = draw_cores(edit bag, max(8 * bytes, 1).round_up(mat_cores))
   var patch_grades = draw_cores(edit bag, patch_cores)

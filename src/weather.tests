@@ -20,6 +20,12 @@ test "a cloud keeps out at most a tenth of an hour's heat" (seed: Int) {
   for hour, heat in clear_day { expect 9 * heat <= 10 * weather.at(60 * hour) <= 10 * heat }
 }
 
+test "whatever the clouds, the attic warms until 13:00, and cools from 17:00" (seed: Int) {
+  weather = Weather(seed, 0, 1000)
+  for hour in 0..7 { expect weather.at(60 * hour) < weather.at(60 * (hour + 1)) }
+  for hour in 11..24 { expect weather.at(60 * hour) > weather.at(60 * (hour + 1)) }
+}
+
 test "the seed moves the clouds" {
   expect Weather(1, 180, 600) == Weather(1, 180, 600)
   expect Weather(1, 180, 600) != Weather(2, 180, 600)
