@@ -45,6 +45,7 @@ These hold for every poem, seed and sequence of temperatures that the model allo
   and is sensed only if one switched.
 - With currents inside the working margin, a read returns what's stored and leaves every core as it
   was, and a write stores its bytes and changes no other core.
+- Each bit that's read comes from the sense wire, as its core is cleared.
 
 **The controller**
 - It sweeps exactly when the schedule or 5 °C of drift calls for it. Sweeping and retuning pulse only
@@ -56,6 +57,7 @@ These hold for every poem, seed and sequence of temperatures that the model allo
 - It never stops below 55 °C, and a sweep below 45 °C always restarts it.
 - While it's stopped, reads and writes are refused with that reason, and send no pulse. Otherwise
   they succeed, with the chosen currents, which are at least 20 mA inside the memory's own margin.
+  They pulse the memory's own cores at their present temperature, and the controller undoes nothing.
 
 **A tended day**
 - The poem is written once, before any reading. Each minute the cores then take the weather's
@@ -65,13 +67,20 @@ These hold for every poem, seed and sequence of temperatures that the model allo
 - If the dawn is under 55 °C, the poem is stored. If the peak is too, no reading is skipped. If the
   dawn is at most 40 °C, the day ends with the poem read back intact, however hot the afternoon.
 
+**An untended day**
+- It also stores the poem if the dawn is under 55 °C. It writes it once, and reads the same cores
+  each minute, always with the currents that the dawn's sweep chose.
+- It ends as damaged at the first wrong reading, and as intact only if all 1,441 were right. If the
+  peak is at most 10 °C above the dawn, no reading is wrong.
+
 **The command**
 - It runs a day unless the command line or the poem's file is refused. The seed goes to both the
   cores and the clouds, and `--dawn`, `--peak`, `--every` and `--untended` choose the day.
-- The exit code is 0, 1 or 3 according to how that day ended. The closing text of a day without the
-  poem ends with the controller's reason.
-- An untended day also stores the poem if the dawn is under 55 °C. It writes it once, reads it each
-  minute, and calls it damaged only for a wrong reading that the cores gave.
+- The poem is what was read from the named file, byte for byte, or else the built-in one. If the
+  file can't be read, the exit code is 2.
+- The exit code is 0, 1 or 3 according to how the day ended. The last thing printed is that day's
+  closing text, which ends with the controller's reason or else quotes the last reading. How the
+  reason is worded and the reading is quoted are only tested.
 - Its own code never panics.
 
 ## Where the proofs stop
@@ -79,10 +88,10 @@ These hold for every poem, seed and sequence of temperatures that the model allo
   which is proved of the weaving, and on both planes being at one temperature.
 - A stop is judged on the patch, whose other cores may be more extreme than any in the memory. So it
   can come a little before the memory itself needs it.
-- They end at the values that the day hands over for printing, so what appears on the terminal is
-  only tested.
+- Apart from the closing text, they end at the values that the day hands over for printing. So the
+  plots and the lines for each sweep are only tested.
 - They don't cover time, running out of memory on a huge poem, or output that can't be written, which
-  ends the command with 101.
+  ends the command with 101, or with 141 for a closed pipe.
 
 ## What's only tested
 All that a tended day prints is compared with a plain version, src/plain_day.tests, for the default
@@ -91,5 +100,6 @@ plots, the wording, the count of sweeps, the drivers' currents, and which of sev
 squares is chosen. The plain version takes its cores and weather from the program.
 
 Other tests cover how the cores' grades are spread; the weather between dawn and the peak, and back;
-parsing the command line and reading the file; making the poem safe to print; when an untended poem
-spoils, and how that's printed; and speed. No rule relies on a check at run time.
+parsing the command line, and exiting with 2 for a bad one; making the poem safe to print; when an
+untended poem spoils on a hotter day, and how that's printed; and speed, with poems of up to 100 KB.
+No rule relies on a check at run time.
