@@ -43,6 +43,11 @@ pub fn read(edit cores: Plane, address: Size, size: Size, drive: Drive) -> List<
     used == drive and 8 * address <= at < 8 * (address + size)
   }
 
+  // Whatever the currents, each byte is what was sensed at its own address.
+  claim every i in 0..size {
+    any read_byte(_, at, _) returned byte { at == address + i and byte == result[i] }
+  }
+
   var bytes = List<u8>()
   for i in 0..size { bytes.push(read_byte(edit cores, address + i, drive)) }
   bytes
@@ -68,6 +73,13 @@ fn read_byte(edit cores: Plane, address: Size, drive: Drive) -> u8 {
   claim cores.is_like(old cores)
   claim if cores.works_with(drive) {
     cores.bits == old cores.bits and result == byte_at(cores.bits, address)
+  }
+
+  // Whatever the currents, each bit is what was sensed at its own core.
+  claim every place in 0..8 {
+    any read_bit(_, at, _) returned bit {
+      at == 8 * address + place and bit == ((result >> place) & 1 == 1)
+    }
   }
 
   var byte = 0
