@@ -148,6 +148,12 @@ pub fn run_untended(
   claim before memory.read { memory.write(_, 0, poem, _) returned _ }
   claim never uses Plane.pulse except [Controller.tick, memory.read, memory.write]
 
+  // On a hotter one, only the dawn's sweep can refuse it, and the day gives that sweep's reason.
+  claim before Controller.tick(_, _, temperature) { temperature == weather.dawn }
+  claim if result.ending is :never_stored(reason) {
+    any Controller.tick returned some(sweep) { sweep.after == :stopped(reason) }
+  }
+
   // The cores meet each minute's weather in turn, and then that minute's reading.
   claim before memory.read(cores, _, _, _) {
     memory.read.calls.size <= day_minutes
