@@ -23,7 +23,8 @@ Some of the lines from `--brief`:
 `--help` lists the options. The exit code is 0 if the poem is read back intact at the end, 1 if it's
 damaged, 2 for a bad option or an unreadable file, and 3 if the controller couldn't store the poem
 or was stopped when the day ended. The default day takes about a tenth of a second, and a day with a
-poem of 100 KB about eight seconds.
+poem of 100 KB about eight seconds. `--untended` can be much slower if the heat doesn't spoil the
+poem, as when its bits are all the same: 100 KB of those can take two minutes.
 
 ## The model
 - **Cores** are woven in mats of 64 by 64, as many as the poem needs. Each switches at 400 ± 30 mA at
@@ -68,8 +69,8 @@ These hold for every poem, seed and sequence of temperatures that the model allo
   dawn is at most 40 °C, the day ends with the poem read back intact, however hot the afternoon.
 
 **An untended day**
-- It also stores the poem if the dawn is under 55 °C. It writes it once, and reads the same cores
-  each minute, always with the currents that the dawn's sweep chose.
+- It stores the poem unless the dawn's sweep finds too little margin, so always under 55 °C. It
+  writes it once, and reads the same cores each minute, with the currents that this sweep chose.
 - It ends as damaged at the first wrong reading, and as intact only if all 1,441 were right. If the
   peak is at most 10 °C above the dawn, no reading is wrong.
 
@@ -79,8 +80,7 @@ These hold for every poem, seed and sequence of temperatures that the model allo
 - The poem is what was read from the named file, byte for byte, or else the built-in one. If the
   file can't be read, the exit code is 2.
 - The exit code is 0, 1 or 3 according to how the day ended. The last thing printed is that day's
-  closing text, which ends with the controller's reason or else quotes the last reading. How the
-  reason is worded and the reading is quoted are only tested.
+  closing text, which ends with the controller's reason or else quotes the last reading.
 - Its own code never panics.
 
 ## Where the proofs stop
@@ -88,8 +88,11 @@ These hold for every poem, seed and sequence of temperatures that the model allo
   which is proved of the weaving, and on both planes being at one temperature.
 - A stop is judged on the patch, whose other cores may be more extreme than any in the memory. So it
   can come a little before the memory itself needs it.
-- Apart from the closing text, they end at the values that the day hands over for printing. So the
-  plots and the lines for each sweep are only tested.
+- The controller knows only what its last sweep found, which with a long `--every` may be hours old.
+  So the reason for a stop may no longer be true when the day ends.
+- They cover little of what's printed. It's only tested that every sweep is shown, with the right
+  time, temperature and plot. So are the closing text's counts, its verdict of intact or damaged, and
+  how it words the reason and quotes the reading.
 - They don't cover time, running out of memory on a huge poem, or output that can't be written, which
   ends the command with 101, or with 141 for a closed pipe.
 
