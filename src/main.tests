@@ -129,6 +129,37 @@ test "a bad command line exits with 2, before anything is printed" with scenario
   })
 }
 
+fn expect_brief_day(arguments: Str, exit_code: Int, stdout: Str) {
+  with_tool(() => {
+    write_file("poem.txt", "The iron holds\nthe line unread.\n")
+    expect run_command("--brief poem.txt {arguments}") == CommandResult { exit_code, stdout }
+  })
+}
+
+test "a stopped controller sweeps once more at the closing dawn" with scenarios {
+  expect_brief_day("--dawn 45 --peak 62 --every 500", exit_code: 0, stdout: """
+    A poem of 32 bytes, 4,096 cores, and a test patch of 256 more.
+    The attic is 45.0 °C at dawn, and will reach 62.0 °C.
+
+    06:00  45.0 °C  driving at row 220 mA, column 220 mA, margin 50 mA
+    08:48  50.0 °C  retuned to row 200 mA, column 200 mA, margin 40 mA (early sweep)
+    10:55  55.0 °C  retuned to row 190 mA, column 190 mA, margin 40 mA (early sweep)
+    13:22  60.0 °C  STOPPED: margin 30 mA is under the 40 mA safety allowance (early sweep)
+    14:20  61.6 °C  still stopped: margin 30 mA is under the 40 mA safety allowance
+    18:23  56.6 °C  still stopped: margin 40 mA is under the 50 mA needed to restart (early sweep)
+    20:54  51.6 °C  still stopped: margin 40 mA is under the 50 mA needed to restart (early sweep)
+    22:40  49.0 °C  still stopped: margin 40 mA is under the 50 mA needed to restart
+    06:00  45.0 °C  RESTARTED at row 220 mA, column 220 mA, margin 50 mA (last sweep)
+
+    9 sweeps, 443 readings of the poem, 998 skipped while stopped.
+    At dawn, the poem reads as it was written:
+
+        The iron holds
+        the line unread.
+
+    """)
+}
+
 fn expect_plain_day(arguments: Str, request: Request) {
   printout = plain_day.expected("slates", request)
   with_tool(() => {
