@@ -1,5 +1,5 @@
 // Runs a day in the attic. The poem is stored at dawn, and read back every minute.
-import ./controller { Controller, Stop, Sweep, has_margin, max_drift, restarts_below, runs_below }
+import ./controller { Controller, Stop, Sweep, has_margin, runs_below }
 import ./loom { Weave, stands_for }
 import ./memory { holds }
 import ./plane { Drive, Plane, Temperature }
@@ -30,10 +30,12 @@ pub fn run(
   claim result.ending is :never_stored(_) or holds(tender.store.bits, 0, poem)
 
   // It can't keep the poem safe just by refusing. Only real heat keeps the poem from being stored,
-  // from being read each minute, or from coming back at the end.
+  // or from being read each minute.
   claim if weather.dawn < runs_below { result.ending is not :never_stored(_) }
   claim if weather.peak < runs_below { result.ending is :intact(_) and result.skipped == 0 }
-  claim if weather.dawn <= restarts_below - max_drift { result.ending is :intact(_) }
+
+  // A poem that was stored comes back at the closing dawn, whatever the afternoon and the schedule.
+  claim result.ending is :never_stored(_) | :intact(_)
 
   // The cores have to keep the poem by themselves. It's written once, before any reading, and
   // nothing pulses them behind the controller's back.
