@@ -2,7 +2,6 @@
 
 ## Open questions about the spec
 - **Is a stop for good?** The spec says that the controller stops, and not what comes next. Cores keep their bits without power, and the patch has its own wires. So the controller goes on sweeping the patch, and drives the memory again once a sweep finds 10 mA more margin than the allowance. So a warm day can end without the poem, at a temperature that was cool enough to store it: `--dawn 49` exits with 3. Restarting at the allowance itself would give it back, but the controller would then stop and start as the margin wavers.
-- **Should a stopped controller sweep once more as the day ends?** It sweeps only on schedule or after 5 °C of drift. So `--dawn 45 --every 500` exits with 3, citing the 40 mA that it found at 22:40, though a sweep at 06:00 would find 50 mA and restart it. A last sweep would give the poem back, but would be off the schedule. This can't happen if `--every` divides 1,440, as the default does.
 - **How well does the patch stand for the memory?** A random patch would miss the memory's most extreme cores. Here the hobbyist has graded the cores, and woven a match for the softest and the hardest into the patch. Both planes are at the same temperature. The patch's other cores are random, and for about one seed in eleven, including the default, one is more extreme than any in the memory. That errs on the safe side, but `--dawn 56 --peak 56` refuses a poem that the memory has the margin for. Keeping those cores within the memory's range would end such stops, and change the default day's plots.
 - **What if the attic warms faster than the sweeps come?** The controller has a thermometer, and sweeps early when the temperature has moved far enough to use up half of the safety allowance.
 

@@ -37,6 +37,8 @@ poem, as when its bits are all the same: 100 KB of those can take two minutes.
   currents could stray inside that square. The safety allowance is 40 mA, and 50 mA after a stop.
 - **The weather** climbs from 18 °C at 06:00 to 62 °C at 15:00, with a few clouds, and cools all
   night. The controller also sweeps early if its thermometer has moved 5 °C since the last sweep.
+- **The closing dawn** is as cool as the first. A controller that's stopped then sweeps before that
+  minute's reading. If no sweep was due anyway, its line ends with "(last sweep)".
 
 ## What's proved
 These hold for every poem, seed and sequence of temperatures that the model allows.
@@ -49,8 +51,8 @@ These hold for every poem, seed and sequence of temperatures that the model allo
 - Each bit that's read comes from the sense wire, as its core is cleared.
 
 **The controller**
-- It sweeps exactly when the schedule or 5 °C of drift calls for it. Sweeping and retuning pulse only
-  the patch, and change no bit of the memory.
+- It sweeps exactly when the schedule or 5 °C of drift calls for it, or it's stopped at the closing
+  dawn. Sweeping and retuning pulse only the patch, and change no bit of the memory.
 - A sweep records a pass exactly where the currents work for every core of the patch.
 - It chooses the center of a largest square of passes, and the memory has at least that margin too.
   It stops exactly when the margin is under 40 mA, or 50 mA after a stop, and the reason that it
@@ -88,8 +90,6 @@ These hold for every poem, seed and sequence of temperatures that the model allo
   which is proved of the weaving, and on both planes being at one temperature.
 - A stop is judged on the patch, whose other cores may be more extreme than any in the memory. So it
   can come a little before the memory itself needs it.
-- The controller knows only what its last sweep found, which with a long `--every` may be hours old.
-  So the reason for a stop may no longer be true when the day ends.
 - They cover little of what's printed. It's only tested that every sweep is shown, with the right
   time, temperature and plot. So are the closing text's counts, its verdict of intact or damaged, and
   how it words the reason and quotes the reading.

@@ -4,6 +4,7 @@ import ./memory { agree_outside, holds }
 import ./plane { Drive, Plane, Temperature, grade_tolerance, nominal_grade, suits, threshold }
 import ./shmoo { Level, Setting, Shmoo, current_at, level_milliamps, levels }
 import ./tuning { Middle, find_middle, is_clear }
+import ./weather { day_minutes }
 
 // The safety allowance, in milliamps: the least margin with which the memory is driven.
 pub const allowance = 40
@@ -23,7 +24,7 @@ pub const restarts_below = 450
 pub type Minutes = Int where it >= 1
 
 // Why a sweep was made.
-pub type Cause = schedule | drift
+pub type Cause = schedule | drift | closing_dawn
 
 // Why the memory isn't being driven.
 pub type Stop = not_swept | nothing_passes | too_narrow(Middle)
@@ -99,11 +100,14 @@ pub fn Controller.tick(edit self, minute: Size, temperature: Temperature) -> Swe
   claim if result is some(sweep) { last shmoo.sweep returned plot and plot == sweep.shmoo }
   claim never uses threshold except [Plane.pulse]
 
-  claim (result is not none) == (minute % @period == 0 or (temperature - old @swept_at).abs() >= 50)
+  // It sweeps when one is due, and at the closing dawn if it's stopped.
+  spec is_due = minute % (old @period) == 0 or (temperature - old @swept_at).abs() >= 50
+  claim (result is not none) == (is_due or (minute == 1440 and old @state is :stopped(_)))
   claim if result is some(sweep) {
     sweep.before == old @state
       and sweep.after == @state
       and (sweep.cause is :schedule) == (minute % @period == 0)
+      and (sweep.cause is :closing_dawn) == not is_due
       and is_called_for(@state, sweep.shmoo, margin_needed(old @state))
       and every setting: Setting {
         sweep.shmoo.passes(setting) == @patch.works_with(setting.drive())
@@ -114,7 +118,7 @@ pub fn Controller.tick(edit self, minute: Size, temperature: Temperature) -> Swe
 
   @store.set_temperature(temperature)
   @patch.set_temperature(temperature)
-  cause = try sweep_cause(minute, @period, (temperature - @swept_at).abs())
+  cause = try sweep_cause(@state, minute, @period, (temperature - @swept_at).abs())
 
   plot = shmoo.sweep(edit @patch)
   before = @state
@@ -160,8 +164,11 @@ proof fn cool_cores_have_margin(plot: Shmoo, patch: Plane) {
   }
 }
 
-fn sweep_cause(minute: Size, period: Minutes, drift: Int) -> Cause? {
-  if minute % period == 0 { :schedule } else if drift >= max_drift { :drift } else { none }
+fn sweep_cause(state: State, minute: Size, period: Minutes, drift: Int) -> Cause? {
+  if minute % period == 0 { return :schedule }
+  if drift >= max_drift { return :drift }
+  if minute == day_minutes and state is :stopped(_) { return :closing_dawn }
+  none
 }
 
 spec fn is_widest(plot: Shmoo, middle: Middle) -> Bool {

@@ -75,6 +75,22 @@ test "the worst cores stop it at 55 °C, and it restarts just below 45 °C" {
   expect controller.tick(3, 449)?.after is some(:driving(_))
 }
 
+test "a stopped controller makes a last sweep at the closing dawn, unless one is due anyway" {
+  (period, temperature, cause) =
+    each((500, 601, Cause.closing_dawn), (500, 600, Cause.drift), (720, 601, Cause.schedule))
+
+  var controller = Controller(loom.weave(1, 0), period)
+  expect controller.tick(0, 650)?.after is some(:stopped(_))
+  expect controller.tick(1439, 601) is none
+  expect controller.tick(1440, temperature)?.cause == cause
+}
+
+test "a controller that's driving makes no last sweep" {
+  var controller = Controller(loom.weave(1, 0), 500)
+  expect controller.tick(0, 200)?.after is some(:driving(_))
+  expect controller.tick(1440, 200) is none
+}
+
 type Address = Int where 0 <= it < line.size
 type Step = jump(Temperature) | creep(i8) | put(Address, u8)
 

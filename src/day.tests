@@ -31,8 +31,8 @@ test "a poem isn't stored if the dawn is already too hot" {
   expect run_day(700, 800, 30) is Outcome { ending: :never_stored(:too_narrow(_)), sweeps: 1, .. }
 }
 
-test "a day can end before the sweep that would have found the margin again" {
-  expect run_day(575, 620, 721).ending is :out_of_reach(:too_narrow(_))
+test "a day doesn't end before the sweep that finds the margin again" {
+  expect run_day(450, 620, 500).ending == :intact(copy verse.bytes)
 }
 
 test "a poem that's out of reach when the day ends is still there once the attic cools" {

@@ -74,7 +74,7 @@ test "a dawn that's too hot exits with 3, and says why" with scenarios {
 test "a day that ends with the poem out of reach exits with 3, and says why" with scenarios {
   (arguments, reason) = each(
     ("--dawn 50 --peak 62", "margin 40 mA is under the 50 mA needed to restart"),
-    ("--dawn 57 --peak 62 --every 721", "margin 30 mA is under the 40 mA safety allowance"),
+    ("--dawn 57 --peak 62 --every 721", "margin 40 mA is under the 50 mA needed to restart"),
   )
 
   with_tool(() => {

@@ -91,7 +91,8 @@ pub fn expected(poem: Str, request: Request) -> Printout {
   for minute in 0..=1440 {
     tenths: Int = weather.at(minute)
     is_due = minute % request.period == 0
-    if is_due or (tenths - swept_at).abs() >= 50 {
+    has_drifted = (tenths - swept_at).abs() >= 50
+    if is_due or has_drifted or (minute == 1440 and chosen is none) {
       fall = (4 * (tenths - 200)).floor_div(10)
       region = Region { softest: grades[0] - fall, hardest: grades[255] - fall }
       middle = region.middle()
@@ -115,7 +116,10 @@ pub fn expected(poem: Str, request: Request) -> Printout {
         chosen = none
       }
 
-      if not is_due { verdict.add(" (early sweep)") }
+      if not is_due {
+        verdict.add(if has_drifted { " (early sweep)" } else { " (last sweep)" })
+      }
+
       time = "{((minute + 360) % 1440 / 60).zero_pad(2)}:{(minute % 60).zero_pad(2)}"
       lines.push("{time} {"{tenths / 10}".pad_start(3)}.{tenths % 10} °C  {verdict}")
       if not request.is_brief { lines.append(region.draw(middle, chosen is not none)) }

@@ -38,6 +38,7 @@ pub fn sweep_line(minute: Minute, temperature: Temperature, sweep: Sweep) -> Tex
   cause = match sweep.cause {
     :schedule => ""
     :drift => " (early sweep)"
+    :closing_dawn => " (last sweep)"
   }
 
   "{clock(minute)} {degrees(temperature).pad_start(8)}  {verdict}{cause}"
