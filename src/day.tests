@@ -35,6 +35,11 @@ test "a day doesn't end before the sweep that finds the margin again" {
   expect run_day(450, 620, 500).ending == :intact(copy verse.bytes)
 }
 
+test "the margin that stored the poem is enough to give it back" {
+  (dawn, period) = each((Temperature(490), 30), (Temperature(575), 721))
+  expect run_day(dawn, 620, period).ending == :intact(copy verse.bytes)
+}
+
 test "a poem that's out of reach when the day ends is still there once the attic cools" {
   var tender = Controller(loom.weave(1, verse.size), 30)
   expect run(verse, edit tender, Weather(1, 500, 1000), (_, _, _) => {}).ending is :out_of_reach(_)
