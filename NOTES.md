@@ -1,7 +1,7 @@
 # Notes
 
 ## Open questions about the spec
-- **Is a stop for good?** The spec says that the controller stops, and not what comes next. Cores keep their bits without power, and the patch has its own wires. So the controller goes on sweeping the patch, and drives the memory again once a sweep finds 10 mA more margin than the allowance. So a warm day can end without the poem, at a temperature that was cool enough to store it: `--dawn 49` exits with 3. Restarting at the allowance itself would give it back, but the controller would then stop and start as the margin wavers.
+- **Is a stop for good?** The spec says that the controller stops, and not what comes next. Cores keep their bits without power, and the patch has its own wires. So the controller goes on sweeping the patch, and drives the memory again once a sweep finds 10 mA more margin than the allowance. At the closing dawn, the allowance is enough.
 - **How well does the patch stand for the memory?** A random patch would miss the memory's most extreme cores. Here the hobbyist has graded the cores, and woven a match for the softest and the hardest into the patch. Both planes are at the same temperature. The patch's other cores are random, and for about one seed in eleven, including the default, one is more extreme than any in the memory. That errs on the safe side, but `--dawn 56 --peak 56` refuses a poem that the memory has the margin for. Keeping those cores within the memory's range would end such stops, and change the default day's plots.
 - **What if the attic warms faster than the sweeps come?** The controller has a thermometer, and sweeps early when the temperature has moved far enough to use up half of the safety allowance.
 

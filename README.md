@@ -21,10 +21,10 @@ Some of the lines from `--brief`:
     18:30  47.3 °C  RESTARTED at row 210 mA, column 210 mA, margin 50 mA
 
 `--help` lists the options. The exit code is 0 if the poem is read back intact at the end, 1 if it's
-damaged, 2 for a bad option or an unreadable file, and 3 if the controller couldn't store the poem
-or was stopped when the day ended. The default day takes about a tenth of a second, and a day with a
-poem of 100 KB about eight seconds. `--untended` can be much slower if the heat doesn't spoil the
-poem, as when its bits are all the same: 100 KB of those can take two minutes.
+damaged, 2 for a bad option or an unreadable file, and 3 if the dawn had too little margin to store
+it. The default day takes about a tenth of a second, and a day with a poem of 100 KB about eight
+seconds. `--untended` can be much slower if the heat doesn't spoil the poem, as when its bits are
+all the same: 100 KB of those can take two minutes.
 
 ## The model
 - **Cores** are woven in mats of 64 by 64, as many as the poem needs. Each switches at 400 ± 30 mA at
@@ -38,7 +38,8 @@ poem, as when its bits are all the same: 100 KB of those can take two minutes.
 - **The weather** climbs from 18 °C at 06:00 to 62 °C at 15:00, with a few clouds, and cools all
   night. The controller also sweeps early if its thermometer has moved 5 °C since the last sweep.
 - **The closing dawn** is as cool as the first. A controller that's stopped then sweeps before that
-  minute's reading. If no sweep was due anyway, its line ends with "(last sweep)".
+  minute's reading. If no sweep was due anyway, its line ends with "(last sweep)". Either way,
+  40 mA restarts it. With less it would stay stopped and exit with 3, but no day here ends that way.
 
 ## What's proved
 These hold for every poem, seed and sequence of temperatures that the model allows.
@@ -55,8 +56,8 @@ These hold for every poem, seed and sequence of temperatures that the model allo
   dawn. Sweeping and retuning pulse only the patch, and change no bit of the memory.
 - A sweep records a pass exactly where the currents work for every core of the patch.
 - It chooses the center of a largest square of passes, and the memory has at least that margin too.
-  It stops exactly when the margin is under 40 mA, or 50 mA after a stop, and the reason that it
-  records is true of the sweep.
+  It stops exactly when the margin is under 40 mA, or 50 mA for a restart before the closing dawn,
+  and the reason that it records is true of the sweep.
 - It never stops below 55 °C, and a sweep below 45 °C always restarts it.
 - While it's stopped, reads and writes are refused with that reason, and send no pulse. Otherwise
   they succeed, with the chosen currents, which are at least 20 mA inside the memory's own margin.

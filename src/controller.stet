@@ -11,6 +11,7 @@ pub const allowance = 40
 
 // After a stop it takes one level more. The plot's margin wavers by a level as the thresholds slide
 // across its grid, so without this the controller would stop and start while the attic still warms.
+// That can't happen after the closing dawn, so then the allowance is enough.
 pub const restart_margin = allowance + level_milliamps
 
 // A change of 5 °C since the last sweep moves the thresholds by half of the allowance.
@@ -31,15 +32,18 @@ pub type Stop = not_swept | nothing_passes | too_narrow(Middle)
 
 pub type State = driving(Middle) | stopped(Stop)
 
-// The margin that the next sweep has to find for the memory to be driven.
-pub table margin_needed(state: State) -> Int {
-  :driving(_) or :stopped(:not_swept) => allowance
-  :stopped(_)                         => restart_margin
+// The margin that a sweep in this minute has to find for the memory to be driven.
+pub fn margin_needed(state: State, minute: Size) -> Int {
+  match state {
+    :driving(_) | :stopped(:not_swept) => allowance
+    :stopped(_) => if minute == day_minutes { allowance } else { restart_margin }
+  }
 }
 
-// Other claims rely on that table, so this ties it to the numbers that README.md gives.
-claim every state: State {
-  margin_needed(state) == if state is :stopped(:nothing_passes | :too_narrow(_)) { 50 } else { 40 }
+// Other claims rely on that function, so this ties it to the numbers that README.md gives.
+claim every state: State, minute: Size {
+  is_restart = state is :stopped(:nothing_passes | :too_narrow(_))
+  margin_needed(state, minute) == if is_restart and minute != 1440 { 50 } else { 40 }
 }
 
 pub data Sweep { cause: Cause, shmoo: Shmoo, before: State, after: State }
@@ -108,7 +112,7 @@ pub fn Controller.tick(edit self, minute: Size, temperature: Temperature) -> Swe
       and sweep.after == @state
       and (sweep.cause is :schedule) == (minute % @period == 0)
       and (sweep.cause is :closing_dawn) == not is_due
-      and is_called_for(@state, sweep.shmoo, margin_needed(old @state))
+      and is_called_for(@state, sweep.shmoo, margin_needed(old @state, minute))
       and every setting: Setting {
         sweep.shmoo.passes(setting) == @patch.works_with(setting.drive())
       }
@@ -122,9 +126,10 @@ pub fn Controller.tick(edit self, minute: Size, temperature: Temperature) -> Swe
 
   plot = shmoo.sweep(edit @patch)
   before = @state
-  @state = decide(plot, margin_needed(before))
+  needed = margin_needed(before, minute)
+  @state = decide(plot, needed)
   @swept_at = temperature
-  proof margin_carries_over(plot, margin_needed(before), @state, @patch, @store)
+  proof margin_carries_over(plot, needed, @state, @patch, @store)
   proof cool_cores_have_margin(plot, @patch)
   Sweep { cause, shmoo: plot, before, after: @state }
 }

@@ -91,6 +91,20 @@ test "a controller that's driving makes no last sweep" {
   expect controller.tick(1440, 200) is none
 }
 
+test "the allowance restarts it at the closing dawn, and not a minute before" {
+  var controller = Controller(loom.weave(1, 0), each(1, 1439))
+  expect controller.tick(0, 650)?.after is some(:stopped(_))
+  expect controller.tick(1439, 570)?.after is some(:stopped(:too_narrow(Middle { reach: 4, .. })))
+  expect controller.tick(1440, 570)?.after is some(:driving(Middle { reach: 4, .. }))
+}
+
+test "with less than the allowance, it stays stopped even at the closing dawn" {
+  var controller = loaded()
+  _ = controller.tick(1, 1000)
+  _ = controller.tick(1440, 650)
+  expect controller.read(0, 1) fails :too_narrow(Middle { reach: 3, .. })
+}
+
 type Address = Int where 0 <= it < line.size
 type Step = jump(Temperature) | creep(i8) | put(Address, u8)
 

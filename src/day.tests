@@ -40,9 +40,9 @@ test "the margin that stored the poem is enough to give it back" {
   expect run_day(dawn, 620, period).ending == :intact(copy verse.bytes)
 }
 
-test "a poem that's out of reach when the day ends is still there once the attic cools" {
+test "the poem is still there after the closing dawn's reading, once the attic cools" {
   var tender = Controller(loom.weave(1, verse.size), 30)
-  expect run(verse, edit tender, Weather(1, 500, 1000), (_, _, _) => {}).ending is :out_of_reach(_)
+  expect run(verse, edit tender, Weather(1, 500, 1000), (_, _, _) => {}).ending is :intact(_)
   _ = tender.tick(0, 200)
   expect tender.read(0, verse.size) == verse.bytes
 }

@@ -71,18 +71,17 @@ test "a dawn that's too hot exits with 3, and says why" with scenarios {
   })
 }
 
-test "a day that ends with the poem out of reach exits with 3, and says why" with scenarios {
-  (arguments, reason) = each(
-    ("--dawn 50 --peak 62", "margin 40 mA is under the 50 mA needed to restart"),
-    ("--dawn 57 --peak 62 --every 721", "margin 40 mA is under the 50 mA needed to restart"),
-  )
-
+test "a stop that lasts all night ends at the closing dawn, and exits with 0" with scenarios {
+  arguments = each("--dawn 50 --peak 62", "--dawn 57 --peak 62 --every 721")
   with_tool(() => {
     result = run_command("haiku --brief {arguments}")
-    expect result.exit_code == 3 and not result.stdout.contains("warm slates")
-    expect result.stdout.ends_with("\nThe day ends with the poem out of reach: {reason}.\n")
+    expect result.exit_code == 0 and result.stdout.count("RESTARTED") == 1
+    expect result.stdout.ends_with("written:\n\n    warm slates\n    the iron remembers\n")
   })
 }
+
+// No command line ends a day this way, since the closing dawn is never warmer than the first.
+expect exit_code(:out_of_reach(:nothing_passes)) == 3
 
 test "an untended day shows its first wrong reading, and exits with 1" with scenarios {
   with_tool(() => {

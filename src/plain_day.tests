@@ -98,7 +98,8 @@ pub fn expected(poem: Str, request: Request) -> Printout {
       middle = region.middle()
       was_stopped = minute > 0 and chosen is none
       var verdict = ""
-      if middle is some(square) and square.margin >= if was_stopped { 50 } else { 40 } {
+      needed = if was_stopped and minute < 1440 { 50 } else { 40 }
+      if middle is some(square) and square.margin >= needed {
         has_moved = chosen is some(last) and (last.row, last.column) != (square.row, square.column)
         verb = if was_stopped {
           "RESTARTED at"

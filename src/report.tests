@@ -25,6 +25,17 @@ test "each change of state has its own words" {
   ]
 }
 
+test "a last sweep that finds less than the allowance says why, and so does the closing text" {
+  var tender = Controller(loom.weave(1, 0), 500)
+  _ = tender.tick(0, 650)
+  sweep = tender.tick(1440, 650) else panic("a stopped controller makes a last sweep")
+  :stopped(reason) = sweep.after else panic("it's too hot to restart")
+  why = "margin 30 mA is under the 40 mA safety allowance"
+  expect sweep_line(1440, 650, sweep) == "06:00  65.0 °C  still stopped: {why} (last sweep)"
+  expect closing(Outcome { ending: :out_of_reach(reason) })
+    .ends_with("\nThe day ends with the poem out of reach: {why}.\n")
+}
+
 test "a plot has the row current across, and the column current up" {
   // Rows of 100 to 180 mA pass with columns of 310 to 400 mA.
   var points = [false; 32 * 32]

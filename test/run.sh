@@ -41,8 +41,15 @@ timeout 20 "$PROGRAM" --untended > out || code=$?
 [ "$code" = 1 ] || { echo "expected exit code 1, but got $code"; exit 1; }
 expect_count 1 DAMAGED
 
-# A day that ends during a stop isn't a success, and its last line says why.
+# A stop that lasts all night ends at the closing dawn, whose last sweep is counted and plotted.
+timeout 20 "$PROGRAM" --dawn 50 --peak 62 --every 500 > out
+expect_count 1 '06:00  50.0 °C  RESTARTED at row 200 mA, column 200 mA, margin 40 mA (last sweep)'
+expect_count 1 '7 sweeps, '
+expect_count 7 '  column mA'
+expect_count 1 'until the cool of evenfall.'
+
+# A dawn that's too hot isn't a success, and the last line says why.
 code=0
-timeout 20 "$PROGRAM" --brief --dawn 50 --peak 62 > out || code=$?
+timeout 20 "$PROGRAM" --brief --dawn 56 --peak 56 > out || code=$?
 [ "$code" = 3 ] || { echo "expected exit code 3, but got $code"; exit 1; }
-expect_count 1 'out of reach: margin 40 mA is under the 50 mA needed to restart.'
+expect_count 1 'never stored: margin 30 mA is under the 40 mA safety allowance.'
