@@ -67,9 +67,9 @@ These hold for every poem, seed and sequence of temperatures that the model allo
 - The poem is written once, before any reading. Each minute the cores then take the weather's
   temperature, and the poem is read unless the controller is stopped. No reading is wrong, and the
   counts of readings made and skipped are exact.
-- Once the poem is stored, the cores still hold it when the day ends, even if that's during a stop.
-- If the dawn is under 55 °C, the poem is stored. If the peak is too, no reading is skipped. If the
-  dawn is at most 40 °C, the day ends with the poem read back intact, however hot the afternoon.
+- A poem that was stored is read back intact at the closing dawn, however hot the afternoon and
+  whatever `--every` is. The cores still hold it afterwards.
+- If the dawn is under 55 °C, the poem is stored. If the peak is too, no reading is skipped.
 
 **An untended day**
 - It stores the poem unless the dawn's sweep finds too little margin, so always under 55 °C. It

@@ -53,6 +53,17 @@ pub spec fn has_margin(cores: Plane, temperature: Temperature, drive: Drive, spa
   every grade in cores.grades { suits(drive, threshold(grade, temperature), spare) }
 }
 
+// Whether a setting has the whole allowance for these cores, with all of its square on the plot.
+spec fn is_safe(setting: Setting, cores: Plane, temperature: Temperature) -> Bool {
+  4 <= setting.row < levels - 4
+    and 4 <= setting.column < levels - 4
+    and has_margin(cores, temperature, setting.drive(), allowance)
+}
+
+pub spec fn has_allowance(cores: Plane, temperature: Temperature) -> Bool {
+  any setting: Setting { is_safe(setting, cores, temperature) }
+}
+
 pub type Controller {
   pub readonly store: Plane,
   pub readonly patch: Plane,
@@ -89,7 +100,12 @@ pub fn Controller.tick(edit self, minute: Size, temperature: Temperature) -> Swe
   claim @store.bits == old @store.bits and @store.grades == old @store.grades
   claim @store.temperature == temperature and @patch.temperature == temperature
   claim @swept_at == if result is none { old @swept_at } else { temperature }
-  claim @period == old @period
+  claim @period == old @period and @patch.grades == old @patch.grades
+
+  // Whether a sweep finds the allowance depends only on the patch's cores and the temperature.
+  claim if result is not none and margin_needed(old @state, minute) == allowance {
+    (@state is :driving(_)) == has_allowance(@patch, temperature)
+  }
 
   // It never stops without real heat.
   claim if result is some(sweep) and temperature < runs_below {
@@ -131,6 +147,12 @@ pub fn Controller.tick(edit self, minute: Size, temperature: Temperature) -> Swe
   @swept_at = temperature
   proof margin_carries_over(plot, needed, @state, @patch, @store)
   proof cool_cores_have_margin(plot, @patch)
+  prove every center: Setting {
+    is_clear(plot, center, 4) == is_safe(center, @patch, temperature)
+  } by {
+    plot_shows_allowance(plot, @patch, center)
+  }
+
   Sweep { cause, shmoo: plot, before, after: @state }
 }
 
@@ -149,6 +171,19 @@ proof fn margin_carries_over(plot: Shmoo, needed: Int, state: State, patch: Plan
     prove plot.passes(upper) and plot.passes(lower)
     prove suits(upper.drive(), threshold(patch.grades[0], patch.temperature), 0)
     prove suits(lower.drive(), threshold(patch.grades[1], patch.temperature), 0)
+  }
+}
+
+// A setting is safe exactly if the plot passes for four levels around it.
+proof fn plot_shows_allowance(plot: Shmoo, patch: Plane, center: Setting) {
+  require every setting: Setting { plot.passes(setting) == patch.works_with(setting.drive()) }
+  claim is_clear(plot, center, 4) == is_safe(center, patch, patch.temperature)
+
+  if is_clear(plot, center, 4) {
+    upper = Setting { row: center.row + 4, column: center.column + 4 }
+    lower = Setting { row: center.row - 4, column: center.column - 4 }
+    prove plot.passes(upper) and plot.passes(lower)
+    prove patch.works_with(upper.drive()) and patch.works_with(lower.drive())
   }
 }
 

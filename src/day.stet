@@ -1,5 +1,5 @@
 // Runs a day in the attic. The poem is stored at dawn, and read back every minute.
-import ./controller { Controller, Stop, Sweep, has_margin, runs_below }
+import ./controller { Controller, Stop, Sweep, has_allowance, has_margin, runs_below }
 import ./loom { Weave, stands_for }
 import ./memory { holds }
 import ./plane { Drive, Plane, Temperature }
@@ -7,7 +7,7 @@ import ./weather { Minute, Weather, day_minutes }
 
 pub type Ending =
   | never_stored(Stop)         // There was too little margin at dawn.
-  | out_of_reach(Stop)         // The controller had stopped when the day ended.
+  | out_of_reach(Stop)         // The last reading was refused. `run` never ends this way.
   | intact(List<u8>)           // This is the last reading.
   | damaged(Minute, List<u8>)  // This is the first reading that was wrong.
 
@@ -26,7 +26,7 @@ pub fn run(
   claim result.ending is not :damaged(_, _)
   claim if result.ending is :intact(reading) { reading == poem }
 
-  // Once it's stored, the cores still hold it when the day ends, even if that's during a stop.
+  // Once it's stored, the cores still hold it when the day ends.
   claim result.ending is :never_stored(_) or holds(tender.store.bits, 0, poem)
 
   // It can't keep the poem safe just by refusing. Only real heat keeps the poem from being stored,
@@ -86,6 +86,10 @@ pub fn run(
     invariant if weather.peak < runs_below {
       outcome.skipped == 0 and (minute == 0 or tender.state is :driving(_))
     }
+
+    // The closing dawn has the first one's temperature, so a sweep then finds the allowance again.
+    invariant minute == 0 or has_allowance(tender.patch, weather.dawn)
+    invariant minute <= day_minutes or outcome.ending is :intact(_)
 
     temperature = weather.at(minute)
     if tender.tick(minute, temperature) is some(sweep) {
