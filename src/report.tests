@@ -65,6 +65,13 @@ test "no currents are marked as chosen during a stop" {
   expect not plot(sweeps_at([each(600, 1000)])[0]).contains("@")
 }
 
+test "every count in the tally has a comma from 1,000 up" {
+  (count, shown) = each((999, "999"), (1000, "1,000"), (1081, "1,081"))
+  outcome = Outcome { ending: :intact([]), sweeps: count, readings: count, skipped: count }
+  expect closing(outcome).lines()[0]
+    == "{shown} sweeps, {shown} readings of the poem, {shown} skipped while stopped."
+}
+
 test "a poem keeps its own spaces and blank lines" {
   expect quoted("\n  a  b \n \n\n") == "\n      a  b \n     \n\n"
 }
