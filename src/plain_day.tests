@@ -133,7 +133,7 @@ pub fn expected(poem: Str, request: Request) -> Printout {
 
   if request.is_brief { lines.push("") }
   lines.push(
-    "{sweeps.with_noun("sweep", "sweeps")}, {readings.with_noun("reading", "readings")} of the poem, {skipped} skipped while stopped."
+    "{sweeps.with_noun("sweep", "sweeps")}, {readings.with_noun("reading", "readings")} of the poem, {skipped.with_commas()} skipped while stopped."
   )
   if readings == 0 {
     lines.push("The poem was never stored: {reason}.")

@@ -117,7 +117,7 @@ pub fn closing(outcome: Outcome) -> Text {
 
   tally = "{outcome.sweeps.with_noun("sweep", "sweeps")}, "
     + "{outcome.readings.with_noun("reading", "readings")} of the poem, "
-    + "{outcome.skipped} skipped while stopped."
+    + "{outcome.skipped.with_commas()} skipped while stopped."
   ending = match outcome.ending {
     :never_stored(reason) => "The poem was never stored: {stop_text(reason)}.\n"
     :out_of_reach(reason) => "The day ends with the poem out of reach: {stop_text(reason)}.\n"
