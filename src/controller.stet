@@ -15,12 +15,12 @@ pub const allowance = 40
 pub const restart_margin = allowance + level_milliamps
 
 // A change of 5 °C since the last sweep moves the thresholds by half of the allowance.
-pub const max_drift = 50
+const max_drift = 50
 
 // What those limits come to for the worst cores that could be woven: the controller never stops
 // below 55 °C, and a sweep below 45 °C always restarts it. Only claims use these.
 pub const runs_below = 550
-pub const restarts_below = 450
+const restarts_below = 450
 
 pub type Minutes = Int where it >= 1
 
