@@ -106,4 +106,5 @@ squares is chosen. The plain version takes its cores and weather from the progra
 Other tests cover how the cores' grades are spread; the weather between dawn and the peak, and back;
 parsing the command line, and exiting with 2 for a bad one; making the poem safe to print; when an
 untended poem spoils on a hotter day, and how that's printed; and speed, with poems of up to 100 KB.
+No day reaches a closing sweep with under 40 mA, so its wording is tested apart from the command.
 No rule relies on a check at run time.
