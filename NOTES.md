@@ -10,9 +10,11 @@ None.
 4. The plot tells the truth about which currents work, and the controller moves to the middle of those that do.
 5. When too little margin remains, the controller stops driving the memory and says why. It never drives the memory unless its last sweep found the whole safety allowance. It never stops without cause, and too little margin on the test patch is cause enough.
 6. Whatever the weather, the controller never damages my poem.
-7. The cores keep my poem by themselves. It's written once, and they still hold it when the day ends, however long the controller was stopped.
-8. The command runs the day that I asked for, and exits with 0 only if my poem was read back intact at its end.
+7. The cores keep my poem by themselves. It's stored once, and then only my writes change it, each in only its addressed cores. They still hold it when the day ends, however long the controller was stopped. (`--untended` is there to show what happens without this care.)
+8. The command runs the day that I asked for, and exits with 0 only if my poem, as I revised it, was read back intact at its end.
 9. On a tended day, a poem that was stored at dawn is read back intact at the closing dawn, however hot the afternoon and whatever `--every` is.
+10. On a tended day that stores my poem, every request is carried out exactly once, in order, at the first minute from its time when the controller is driving.
+11. On such a day, heat changes only when requests happen. Every read, and the closing dawn, gives my poem with all earlier writes applied.
 
 ## Other rules that a user would notice
 - A day is 1,441 readings, since both dawns count. Scheduled sweeps are counted from 06:00, and an early sweep doesn't move them.
@@ -27,3 +29,10 @@ None.
 - A poem is any bytes, and may be empty. When it's printed, a tab becomes four spaces, CR LF becomes LF, a leading byte order mark is dropped, and other control characters, direction marks and invalid UTF-8 become U+FFFD.
 - `--untended` sweeps only at dawn, so it ignores `--every`. It ends at the first wrong reading, and prints that.
 - The same options always give the same day.
+- Each minute goes: any sweep, storing the poem (first minute only), waiting requests, that minute's requests, then the reading, which is judged against the poem as revised so far. Requests bring no sweep, and aren't readings.
+- A request's time is HH:MM, with two digits each, from 00:00 to 23:59. 06:00 is the first dawn. Addresses and lengths are decimal digits, with no sign or comma.
+- Only spaces separate a request's fields. Whitespace around a line is ignored, so a comment may be indented, but nothing may follow a request on its line.
+- A requests file is checked whole, even on a day that won't store the poem. Lines count from 1, with blank ones and comments. One fault is named: the first line that's malformed, or else the first request, in order of time, that doesn't fit.
+- A write counts the cores that it leaves changed, so one that an untended write flips and flips back isn't counted. A write that flips none still makes the poem "revised".
+- A requests file with no requests still adds the tally's second line, "0 of 0 requests carried out, 0 late."
+- On an untended day, a requested read that comes back wrong doesn't end the day. Only a reading of the whole poem does.
