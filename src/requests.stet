@@ -1,0 +1,116 @@
+// The reads and writes that the poem's owner asks for, and the file that lists them.
+import ./weather { Minute, dawn_hour, day_minutes }
+
+pub type Action = read(size: Size) | write(text: List<u8>)
+
+// `line` is where the file has it, counted from 1.
+pub data Request { line: Size, minute: Minute, address: Size, action: Action }
+
+pub type Problem =
+  | bad_time
+  | bad_word
+  | bad_address
+  | bad_length
+  | unquoted
+  | unclosed
+  | bad_escape
+  | empty_text
+  | left_over
+
+pub data Fault { line: Size, problem: Problem }
+
+Fault is Shown {
+  fn text(self) -> LogLine { "line {@line}: {problem_text(@problem)}" }
+}
+
+fn problem_text(problem: Problem) -> LogLine {
+  match problem {
+    :bad_time => "expected a time from 00:00 to 23:59, and then a space"
+    :bad_word => "expected read or write after the time"
+    :bad_address => "expected the address of a byte, counted from 0"
+    :bad_length => "expected the number of bytes to read, from 1 to the poem's size"
+    :unquoted => "expected the text to write, in double quotes"
+    :unclosed => "the text has no closing quote"
+    :bad_escape =>
+      "a backslash has to be followed by n, a quote, a backslash, or x and two hex digits"
+    :empty_text => "a write needs at least one byte"
+    :left_over => "nothing may follow the request"
+  }
+}
+
+// Returns the file's requests in the order that they're to be made.
+pub fn parse(file: [u8]) -> List<Request> fails Fault {
+  var requests = List<Request>()
+  for index, untrimmed in file.split('\n').list() {
+    line = index + 1
+    text = untrimmed.trim()
+    if text.is_empty() or text.starts_with("#") { continue }
+    requests.push(parse_request(line, text) catch problem { fail Fault { line, problem } })
+  }
+
+  requests.sort_by_int(request => request.minute)
+  requests
+}
+
+fn parse_request(line: Size, text: [u8]) -> Request fails Problem {
+  (time, after_time) = first_field(text)
+  (word, after_word) = first_field(after_time)
+  (digits, rest) = first_field(after_word)
+  minute = parse_time(time) else fail Problem.bad_time
+  if word != "read" and word != "write" { fail Problem.bad_word }
+  address = parse_size(digits) else fail Problem.bad_address
+  action = if word == "read" { Action.read(parse_length(rest)) } else { :write(parse_text(rest)) }
+  Request { line, minute, address, action }
+}
+
+// Returns the first field, and what follows the spaces after it.
+fn first_field(text: [u8]) -> ([u8], [u8]) {
+  end = text.find_or_end(' ')
+  (text[..end], text[text.skip(end, " ")..])
+}
+
+fn parse_time(field: [u8]) -> Minute? {
+  if field.size != 5 or field[2] != ':' { return none }
+  hour = try field[..2].parse_digits(10)
+  minute = try field[3..].parse_digits(10)
+  if hour >= 24 or minute >= 60 { return none }
+  (60 * (hour - dawn_hour) + minute).floor_mod(day_minutes)
+}
+
+fn parse_size(field: [u8]) -> Size? { Size.of(try field.parse_digits(10)) }
+
+fn parse_length(rest: [u8]) -> Size fails Problem {
+  (field, after) = first_field(rest)
+  size = parse_size(field) else fail Problem.bad_length
+  if size == 0 { fail Problem.bad_length }
+  if not after.is_empty() { fail Problem.left_over }
+  size
+}
+
+fn parse_text(quoted: [u8]) -> List<u8> fails Problem {
+  var rest = quoted.strip_prefix("\"") else fail Problem.unquoted
+  var text = List<u8>()
+  while not rest.starts_with("\"") {
+    (byte, spelled) = first_byte(rest)
+    text.push(byte)
+    rest = rest[spelled..]
+  }
+
+  if text.is_empty() { fail Problem.empty_text }
+  if rest.size > 1 { fail Problem.left_over }
+  text
+}
+
+// Returns the byte that some quoted text starts with, and how many bytes it took to spell it.
+fn first_byte(text: [u8]) -> (u8, Size) fails Problem {
+  match text {
+    [] => fail Problem.unclosed
+    ['\\', 'n', ..] => ('\n', 2)
+    ['\\', '"' | '\\', ..] => (text[1], 2)
+    ['\\', 'x', high, low, ..] => (u8(16 * hex_digit(high) + hex_digit(low)), 4)
+    ['\\', ..] => fail Problem.bad_escape
+    [byte, ..] => (byte, 1)
+  }
+}
+
+fn hex_digit(digit: u8) -> Int fails Problem { digit.to_digit(16) else fail Problem.bad_escape }

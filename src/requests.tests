@@ -1,0 +1,63 @@
+test "a request has a time, a word, an address, and a length or a text" {
+  expect parse("09:15 read 4 14\n14:10 write 0 \"ring\"") == [
+    Request { line: 1, minute: 195, address: 4, action: :read(14) },
+    Request { line: 2, minute: 490, address: 0, action: :write(copy "ring".bytes) },
+  ]
+}
+
+test "blank lines and comments are counted, and otherwise ignored" {
+  expect parse("# \"\n\r\n \t\n  # indented\n  06:00   read  007  1  \r\n")
+    == [Request { line: 5, minute: 0, address: 7, action: :read(1) }]
+  expect parse("").is_empty()
+}
+
+test "requests go from 06:00 round to 05:59, and ties go in the file's order" {
+  times = ["05:59", "00:00", "09:15", "23:59", "09:15", "06:00", "09:15"]
+  requests = parse(times.map(time => "{time} read 0 1").join("\n"))
+  expect requests.map(request => (request.minute, request.line))
+    == [(0, 6), (195, 3), (195, 5), (195, 7), (1079, 4), (1080, 2), (1439, 1)]
+}
+
+test "a text stands for its own bytes, apart from four escapes" {
+  expect parse_text(`"a\n\"\\n\x00\xC3\xa9"`) == concat(["a\n\"\\n", [0], "é"])
+  expect parse(concat(["06:00 write 0 \" #  é\t\r", [0xff], " \" \r\n"]))[0].action
+    == :write(concat([" #  é\t\r", [0xff], " "]))
+}
+
+test "a malformed line is named, with what's wrong" {
+  (text, problem) = each(
+    ("9:15 read 0 1", Problem.bad_time),
+    ("24:00 read 0 1", Problem.bad_time),
+    ("09:60 read 0 1", Problem.bad_time),
+    ("+9:15 read 0 1", Problem.bad_time),
+    ("09.15 read 0 1", Problem.bad_time),
+    ("09:15\tread 0 1", Problem.bad_time),
+    ("09:15", Problem.bad_word),
+    ("09:15 READ 0 1", Problem.bad_word),
+    ("09:15 read", Problem.bad_address),
+    ("09:15 read -1 1", Problem.bad_address),
+    ("09:15 read 1,000 1", Problem.bad_address),
+    ("09:15 read 99999999999999999999 1", Problem.bad_address),
+    (`09:15 write 4"a"`, Problem.bad_address),
+    ("09:15 read 0", Problem.bad_length),
+    ("09:15 read 0 0", Problem.bad_length),
+    ("09:15 read 1 9223372036854775807", Problem.bad_length),
+    (`09:15 read 0 "a"`, Problem.bad_length),
+    ("09:15 read 0 1 # why", Problem.left_over),
+    ("09:15 write 0", Problem.unquoted),
+    ("09:15 write 0 4", Problem.unquoted),
+    (`09:15 write 0 "`, Problem.unclosed),
+    (`09:15 write 0 "a\"`, Problem.unclosed),
+    (`09:15 write 0 "a\`, Problem.bad_escape),
+    (`09:15 write 0 "\t"`, Problem.bad_escape),
+    (`09:15 write 0 "\x4"`, Problem.bad_escape),
+    (`09:15 write 0 "\x+4"`, Problem.bad_escape),
+    (`09:15 write 0 "\X41"`, Problem.bad_escape),
+    (`09:15 write 0 ""`, Problem.empty_text),
+    (`09:15 write 0 "a" "b"`, Problem.left_over),
+  )
+
+  expect parse("06:00 read 0 1\n\n{text}\nnonsense") fails Fault { line: 3, problem }
+}
+
+expect "{Fault { line: 1000, problem: :unclosed }}" == "line 1000: the text has no closing quote"
