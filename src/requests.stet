@@ -6,6 +6,40 @@ pub type Action = read(size: Size) | write(text: List<u8>)
 // `line` is where the file has it, counted from 1.
 pub data Request { line: Size, minute: Minute, address: Size, action: Action }
 
+// How many bytes it reads or writes.
+pub fn Request.size(self) -> Size {
+  match @action {
+    :read(size) => size
+    :write(text) => text.size
+  }
+}
+
+// The poem as the first `count` requests leave it.
+pub spec fn revised(poem: [u8], requests: [Request], count: Int) -> [u8] {
+  decreases count
+
+  if count <= 0 or count > requests.size { return poem }
+  applied(revised(poem, requests, count - 1), requests[count - 1])
+}
+
+pub spec fn applied(poem: [u8], request: Request) -> [u8] {
+  :write(text) = request.action else return poem
+  if request.address > poem.size { return poem }
+  poem[..request.address] + text + poem[min(request.address + text.size, poem.size)..]
+}
+
+// Whether a request is allowed on a poem of this size, in cores that can hold `capacity` bytes.
+pub spec fn fits(request: Request, poem_size: Int, capacity: Int) -> Bool {
+  match request.action {
+    :read(size) => request.address + size <= poem_size
+    :write(text) => request.address <= poem_size and request.address + text.size <= capacity
+  }
+}
+
+pub spec fn all_fit(requests: [Request], poem: [u8], capacity: Int) -> Bool {
+  every i in 0..requests.size { fits(requests[i], revised(poem, requests, i).size, capacity) }
+}
+
 pub type Problem =
   | bad_time
   | bad_word
@@ -16,6 +50,9 @@ pub type Problem =
   | bad_escape
   | empty_text
   | left_over
+  | read_outside(poem_size: Size)
+  | write_outside(poem_size: Size)
+  | too_long(capacity: Size)
 
 pub data Fault { line: Size, problem: Problem }
 
@@ -35,7 +72,36 @@ fn problem_text(problem: Problem) -> LogLine {
       "a backslash has to be followed by n, a quote, a backslash, or x and two hex digits"
     :empty_text => "a write needs at least one byte"
     :left_over => "nothing may follow the request"
+    :read_outside(size) => "the read goes past the poem's end, which by then is at {size}"
+    :write_outside(size) => "the write starts past the poem's end, which by then is at {size}"
+    :too_long(capacity) => "the write goes past the memory's end, which is at {capacity}"
   }
+}
+
+// Fails at the first request that doesn't fit the poem as the earlier ones leave it.
+pub fn check(requests: [Request], poem: [u8], capacity: Size) fails Fault {
+  claim succeeds == all_fit(requests, poem, capacity)
+
+  var size: Size = poem.size
+  for index, request in requests {
+    invariant size == revised(poem, requests, index).size
+
+    size = size_after(request, size, capacity) catch problem {
+      fail Fault { line: request.line, problem }
+    }
+  }
+}
+
+fn size_after(request: Request, poem_size: Size, capacity: Size) -> Size fails Problem {
+  end = request.address + request.size()
+  if request.action is :read(_) {
+    if end > poem_size { fail Problem.read_outside(poem_size) }
+  } else {
+    if request.address > poem_size { fail Problem.write_outside(poem_size) }
+    if end > capacity { fail Problem.too_long(capacity) }
+  }
+
+  max(poem_size, end)
 }
 
 // Returns the file's requests in the order that they're to be made.

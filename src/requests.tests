@@ -61,3 +61,33 @@ test "a malformed line is named, with what's wrong" {
 }
 
 expect "{Fault { line: 1000, problem: :unclosed }}" == "line 1000: the text has no closing quote"
+
+// The poem has 4 bytes, and the cores have room for 8.
+fn check_lines(lines: [Str]) { check(parse(lines.join("\n")), "iron", 8) }
+
+test "a read has to lie inside the poem" {
+  check_lines(["07:00 read 0 4", "07:00 read 3 1"])
+  expect check_lines([each("07:00 read 0 5", "07:00 read 4 1")]) fails Fault {
+    line: 1,
+    problem: :read_outside(4),
+  }
+}
+
+test "a write starts inside the poem or at its end, and may fill the cores" {
+  check_lines([`07:00 write 4 "w"`, `07:00 write 3 "works"`, `07:00 write 0 "I"`, "07:00 read 0 8"])
+  expect check_lines([`07:00 write 5 "w"`]) fails Fault { line: 1, problem: :write_outside(4) }
+  expect check_lines([`07:00 write 4 "works"`]) fails Fault { line: 1, problem: :too_long(8) }
+}
+
+test "only a write that's earlier in the day makes room for a read" {
+  check_lines(["02:00 read 4 2", `23:00 write 4 "ed"`])
+  expect check_lines([`02:00 write 4 "ed"`, "23:00 read 4 2"]) fails Fault {
+    line: 2,
+    problem: :read_outside(4),
+  }
+
+  expect check_lines(["23:00 read 4 2", `23:00 write 4 "ed"`]) fails Fault {
+    line: 1,
+    problem: :read_outside(4),
+  }
+}
