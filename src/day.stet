@@ -1,8 +1,11 @@
-// Runs a day in the attic. The poem is stored at dawn, and read back every minute.
+// Runs a day in the attic. The poem is stored at dawn, and read back every minute, after any
+// requests.
 import ./controller { Controller, Stop, Sweep, has_allowance, has_margin, runs_below }
 import ./loom { Weave, stands_for }
 import ./memory { holds }
 import ./plane { Drive, Plane, Temperature }
+import ./queue { Event, Progress, Queue }
+import ./requests { Request }
 import ./weather { Minute, Weather, day_minutes }
 
 pub type Ending =
@@ -11,13 +14,20 @@ pub type Ending =
   | intact(List<u8>)           // This is the last reading.
   | damaged(Minute, List<u8>)  // This is the first reading that was wrong.
 
-pub data Outcome { ending: Ending, sweeps: Size = 0, readings: Size = 0, skipped: Size = 0 }
+pub data Outcome {
+  ending: Ending,
+  sweeps: Size = 0,
+  readings: Size = 0,
+  skipped: Size = 0,
+  requests: Progress = Progress {},
+}
 
 pub fn run(
   poem: [u8],
+  requests: [Request],
   edit tender: Controller,
   weather: Weather,
-  on_sweep: fn(Minute, Temperature, Sweep),
+  on_event: fn(Minute, Temperature, Event),
 ) -> Outcome {
   require tender.store.bits.size >= 8 * poem.size, tender.state is :stopped(:not_swept)
 
@@ -73,7 +83,7 @@ pub fn run(
     :intact(_) | :damaged(_, _) => tender.state is :driving(_)
   }
 
-  var outcome = Outcome { ending: :never_stored(:not_swept) }
+  var outcome = Outcome { ending: :never_stored(:not_swept) }, queue = Queue(poem, requests)
   for minute in 0..day_minutes + 1 {
     invariant tender.store.bits.size >= 8 * poem.size
     invariant minute == 0 or holds(tender.store.bits, 0, poem)
@@ -94,7 +104,7 @@ pub fn run(
     temperature = weather.at(minute)
     if tender.tick(minute, temperature) is some(sweep) {
       outcome.sweeps += 1
-      on_sweep(minute, temperature, sweep)
+      on_event(minute, temperature, :swept(sweep))
     }
 
     if minute == 0 {
@@ -103,13 +113,15 @@ pub fn run(
       }
     }
 
-    reading = tender.read(0, poem.size) catch reason {
+    queue.serve(edit tender, minute, event => on_event(minute, temperature, event))
+    outcome.requests = queue.progress
+    reading = tender.read(0, queue.poem.size) catch reason {
       outcome.skipped += 1
       outcome.ending = :out_of_reach(reason)
       continue
     }
 
-    outcome.record(minute, reading, poem)
+    outcome.record(minute, reading, queue.poem)
     if outcome.ending is :damaged(_, _) { break }
   }
 

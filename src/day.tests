@@ -4,7 +4,7 @@ const verse = "slates"
 
 fn run_day(dawn: Temperature, peak: Temperature, period: Minutes, seed: Int = 1) -> Outcome {
   var tender = Controller(loom.weave(seed, verse.size), period)
-  run(verse, edit tender, Weather(seed, dawn, peak), (_, _, _) => {})
+  run(verse, [], edit tender, Weather(seed, dawn, peak), (_, _, _) => {})
 }
 
 test "on a mild day the poem is read every minute" {
@@ -14,8 +14,8 @@ test "on a mild day the poem is read every minute" {
 
 test "on a hot day the controller sits out the afternoon" {
   var tender = Controller(loom.weave(1, verse.size), 60), stops = List<Int>()
-  outcome = run(verse, edit tender, Weather(1, 180, 620), (minute, _, sweep) => {
-    if sweep.after is :stopped(_) { stops.push(minute) }
+  outcome = run(verse, [], edit tender, Weather(1, 180, 620), (minute, _, event) => {
+    if event is :swept(sweep) and sweep.after is :stopped(_) { stops.push(minute) }
   })
 
   expect outcome.ending == :intact(copy verse.bytes)
@@ -42,9 +42,24 @@ test "the margin that stored the poem is enough to give it back" {
 
 test "the poem is still there after the closing dawn's reading, once the attic cools" {
   var tender = Controller(loom.weave(1, verse.size), 30)
-  expect run(verse, edit tender, Weather(1, 500, 1000), (_, _, _) => {}).ending is :intact(_)
+  expect run(verse, [], edit tender, Weather(1, 500, 1000), (_, _, _) => {}).ending is :intact(_)
   _ = tender.tick(0, 200)
   expect tender.read(0, verse.size) == verse.bytes
+}
+
+test "a write that waits all night is made at the closing dawn, before the last reading" {
+  asked = requests.parse("06:00 write 0 \"S\"\n15:00 write 5 \" roof\"")
+  var tender = Controller(loom.weave(1, verse.size), 500), minutes = List<Int>()
+  outcome = run(verse, asked, edit tender, Weather(1, 500, 620), (minute, _, event) => {
+    if event is :carried_out(_, _) { minutes.push(minute) }
+  })
+
+  expect minutes == [0, 1440]
+  expect outcome == Outcome {
+    ..run_day(500, 620, 500),
+    ending: :intact(copy "Slate roof".bytes),
+    requests: Progress { done: 2, late: 1, is_revised: true },
+  }
 }
 
 fn untended_day(dawn: Temperature, peak: Temperature) -> Outcome {

@@ -69,7 +69,7 @@ fn main() -> u8 {
     }
   }
 
-  claim before day.run(poem, tender, weather, _) {
+  claim before day.run(poem, _, tender, weather, _) {
     any cli.read<Options> returned options {
       not options.untended and tender.period == options.period
     } and is_asked_for(poem, tender.store, weather)
@@ -114,8 +114,8 @@ fn main() -> u8 {
     })
   } else {
     var tender = Controller(weave, options.period)
-    day.run(poem, edit tender, weather, (minute, temperature, sweep) => {
-      print_sweep(minute, temperature, sweep, options.brief)
+    day.run(poem, [], edit tender, weather, (minute, temperature, event) => {
+      if event is :swept(sweep) { print_sweep(minute, temperature, sweep, options.brief) }
     })
   }
 
