@@ -1,6 +1,6 @@
 // Runs a day in the attic. The poem is stored at dawn, and read back every minute, after any
 // requests.
-import ./controller { Controller, Stop, Sweep, has_allowance, has_margin, runs_below }
+import ./controller { Controller, Stop, has_allowance, has_margin, runs_below }
 import ./loom { Weave, stands_for }
 import ./memory { holds }
 import ./plane { Drive, Plane, Temperature }
@@ -153,9 +153,10 @@ spec fn is_as_left(cores: Plane) -> Bool {
 // dawn and never changed, and the day ends at the first wrong reading.
 pub fn run_untended(
   poem: [u8],
+  requests: [Request],
   take weave: Weave,
   weather: Weather,
-  on_sweep: fn(Minute, Temperature, Sweep),
+  on_event: fn(Minute, Temperature, Event),
 ) -> Outcome {
   require weave.store.bits.size >= 8 * poem.size
   proved require stands_for(weave.patch, weave.store)
@@ -209,7 +210,7 @@ pub fn run_untended(
 
   var tender = Controller(weave, day_minutes)
   sweep = tender.tick(0, weather.at(0)) else panic("a sweep is always due at dawn")
-  on_sweep(0, weather.at(0), sweep)
+  on_event(0, weather.at(0), :swept(sweep))
   drive = match sweep.after {
     :driving(middle) => middle.setting.drive()
     :stopped(reason) => return Outcome { ending: :never_stored(reason), sweeps: 1 }
@@ -218,6 +219,7 @@ pub fn run_untended(
   var store = copy tender.store
   memory.write(edit store, 0, poem, drive)
   var outcome = Outcome { ending: :never_stored(:not_swept), sweeps: 1 }
+  var queue = Queue(poem, requests)
   for minute in 0..day_minutes + 1 {
     invariant memory.read.calls.size == minute and outcome.readings == minute
     invariant has_margin(store, weather.dawn, drive, 40)
@@ -225,9 +227,12 @@ pub fn run_untended(
       holds(store.bits, 0, poem) and outcome.ending is not :damaged(_, _)
     }
 
-    store.set_temperature(weather.at(minute))
+    temperature = weather.at(minute)
+    store.set_temperature(temperature)
     prove if weather.peak - weather.dawn <= 100 { store.works_with(drive) }
-    outcome.record(minute, memory.read(edit store, 0, poem.size, drive), poem)
+    queue.serve_untended(edit store, drive, minute, event => on_event(minute, temperature, event))
+    outcome.requests = queue.progress
+    outcome.record(minute, memory.read(edit store, 0, queue.poem.size, drive), queue.poem)
     if outcome.ending is :damaged(_, _) { break }
   }
 

@@ -64,7 +64,7 @@ test "a write that waits all night is made at the closing dawn, before the last 
 
 fn untended_day(dawn: Temperature, peak: Temperature) -> Outcome {
   poem = "slates".repeat(10)
-  run_untended(poem, loom.weave(1, poem.size), Weather(1, dawn, peak), (_, _, _) => {})
+  run_untended(poem, [], loom.weave(1, poem.size), Weather(1, dawn, peak), (_, _, _) => {})
 }
 
 test "without retuning, the poem survives a mild day, but not a hot morning" {
@@ -83,6 +83,27 @@ test "an untended mat spoils in the minute that a half current can switch its so
   // Both half currents are 300 mA at dawn.
   var first = 0
   while plane.threshold(softest, weather.at(first)) > 300 { first += 1 }
-  expect run_untended(poem, weave, weather, (_, _, _) => {}).ending is :damaged(minute, _)
+  expect run_untended(poem, [], weave, weather, (_, _, _) => {}).ending is :damaged(minute, _)
     and minute == first
+}
+
+test "an untended write is made in any heat, and nothing is made after the reading that it spoils" {
+  // Reading zeros sets no core, so only the write can do harm. By 15:00 either half current
+  // switches every core, so each of its 1s sets a whole row and a whole column.
+  poem = List.filled(16, u8(0))
+  asked = requests.parse("14:00 read 0 2\n15:00 write 0 \"\\xff\"\n15:00 read 8 1\n15:01 read 0 1")
+  var answers = List<queue.Answer>()
+  outcome = run_untended(poem, asked, loom.weave(1, 16), Weather(1, 180, 620), (_, _, event) => {
+    if event is :carried_out(_, answer) { answers.push(answer) }
+  })
+
+  expect answers == [:read([0, 0]), :wrote(64 + 8 * 63), :read([0xff])]
+  expect outcome.ending is :damaged(540, _)
+  expect outcome.requests == Progress { done: 3, is_revised: true }
+}
+
+test "an untended poem is judged as revised" {
+  asked = requests.parse("12:00 write 5 \" roof\"")
+  expect run_untended(verse, asked, loom.weave(1, 6), Weather(1, 180, 280), (_, _, _) => {}).ending
+    == :intact(copy "slate roof".bytes)
 }

@@ -75,7 +75,7 @@ fn main() -> u8 {
     } and is_asked_for(poem, tender.store, weather)
   }
 
-  claim before day.run_untended(poem, weave, weather, _) {
+  claim before day.run_untended(poem, _, weave, weather, _) {
     any cli.read<Options> returned options { options.untended }
       and is_asked_for(poem, weave.store, weather)
   }
@@ -109,8 +109,8 @@ fn main() -> u8 {
   Console.print("")
 
   outcome = if options.untended {
-    day.run_untended(poem, weave, weather, (minute, temperature, sweep) => {
-      print_sweep(minute, temperature, sweep, options.brief)
+    day.run_untended(poem, [], weave, weather, (minute, temperature, event) => {
+      if event is :swept(sweep) { print_sweep(minute, temperature, sweep, options.brief) }
     })
   } else {
     var tender = Controller(weave, options.period)

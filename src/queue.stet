@@ -1,6 +1,8 @@
 // Carries out a day's requests in order, and keeps track of what they make of the poem.
 import ./controller { Controller, Stop, Sweep }
 import ./flips { Snapshot }
+import ./memory
+import ./plane { Drive, Plane }
 import ./requests { Request }
 import ./weather { Minute }
 
@@ -39,6 +41,21 @@ pub fn Queue.serve(edit self, edit tender: Controller, minute: Minute, on_event:
   }
 }
 
+// The same without a controller. Nothing waits, whatever harm these currents do.
+pub fn Queue.serve_untended(
+  edit self,
+  edit cores: Plane,
+  drive: Drive,
+  minute: Minute,
+  on_event: fn(Event),
+) {
+  while @is_next_due(minute) {
+    request = @requests[@progress.done]
+    on_event(:carried_out(request, carry_out_untended(edit cores, request, drive)))
+    @finish_next(minute)
+  }
+}
+
 fn arrivals(requests: [Request], minute: Minute) -> [Request] {
   rest = requests[requests.partition_point(request => request.minute < minute)..]
   rest[..rest.partition_point(request => request.minute <= minute)]
@@ -72,5 +89,16 @@ fn carry_out(edit tender: Controller, request: Request) -> Answer {
     }
   } catch _ {
     panic("a controller that's driving refuses nothing")
+  }
+}
+
+fn carry_out_untended(edit cores: Plane, request: Request, drive: Drive) -> Answer {
+  match request.action {
+    :read(size) => :read(memory.read(edit cores, request.address, size, drive))
+    :write(text) => {
+      snapshot = Snapshot(cores, request.address, text.size)
+      memory.write(edit cores, request.address, text, drive)
+      :wrote(snapshot.flips(cores))
+    }
   }
 }
