@@ -90,7 +90,7 @@ fn main() -> u8 {
   claim every day.run_untended returned outcome { is_exit_for(result, outcome.ending) }
 
   // So does the closing text, which is about that day and is the last thing printed.
-  claim before report.closing(reported) {
+  claim before report.closing(reported, _) {
     any day.run returned outcome { outcome == reported }
       or any day.run_untended returned outcome { outcome == reported }
   }
@@ -120,12 +120,12 @@ fn main() -> u8 {
   }
 
   if options.brief { Console.print("") }
-  Console.print(report.closing(outcome).trim_suffix("\n"))
+  Console.print(report.closing(outcome, none).trim_suffix("\n"))
   exit_code(outcome.ending)
 }
 
 fn print_sweep(minute: Minute, temperature: Temperature, sweep: Sweep, is_brief: Bool) {
-  Console.print(report.sweep_line(minute, temperature, sweep))
+  Console.print(report.event_line(minute, temperature, :swept(sweep)))
   if not is_brief { Console.print(report.plot(sweep)) }
 }
 

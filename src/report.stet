@@ -4,6 +4,8 @@ import ./controller { State, Stop, Sweep, allowance, restart_margin }
 import ./day { Outcome }
 import ./loom { Weave }
 import ./plane { Temperature }
+import ./queue { Answer, Event, Progress }
+import ./requests { Request }
 import ./shmoo { Setting, current_at, levels }
 import ./tuning { Middle }
 import ./weather { Minute, Weather, dawn_hour }
@@ -23,7 +25,50 @@ pub fn opening(poem_size: Size, weave: Weave, weather: Weather) -> Text {
     + "The attic is {degrees(weather.dawn)} at dawn, and will reach {degrees(weather.peak)}."
 }
 
-pub fn sweep_line(minute: Minute, temperature: Temperature, sweep: Sweep) -> Text {
+pub fn event_line(minute: Minute, temperature: Temperature, event: Event) -> Text {
+  text = match event {
+    :swept(sweep) => sweep_text(sweep)
+    :waits(request, reason) => wait_text(request, reason)
+    :carried_out(request, answer) => answer_text(minute, request, answer)
+  }
+
+  "{clock(minute)} {degrees(temperature).pad_start(8)}  {text}"
+}
+
+fn wait_text(request: Request, reason: Stop) -> Text {
+  noun = if request.action is :read(_) { "read" } else { "write" }
+  "{noun} of {place_text(request)} waits: {stop_text(reason)}"
+}
+
+fn answer_text(minute: Minute, request: Request, answer: Answer) -> Text {
+  lateness = if request.minute < minute { " (asked at {clock(request.minute)})" } else { "" }
+  match answer {
+    :read(bytes) => "read {place_text(request)}: \"{escaped(bytes)}\"{lateness}"
+    :wrote(flipped) =>
+      "wrote {place_text(request)}, {flipped.with_noun("core", "cores")} flipped{lateness}"
+  }
+}
+
+fn place_text(request: Request) -> Text {
+  "{request.size().with_noun("byte", "bytes")} at {request.address}"
+}
+
+// Spells any bytes in printable ASCII, as a requests file could.
+fn escaped(bytes: [u8]) -> Text {
+  var out = ""
+  for byte in bytes {
+    match byte {
+      '\n' => out.add("\\n")
+      '"' | '\\' => out.add("\\{Char(byte)}")
+      ' '..='~' => out.push(byte)
+      else => out.add("\\x{byte.hex(2)}")
+    }
+  }
+
+  out
+}
+
+fn sweep_text(sweep: Sweep) -> Text {
   was_stopped = sweep.before is :stopped(:nothing_passes | :too_narrow(_))
   verdict = match sweep.after {
     :driving(middle) if was_stopped => "RESTARTED at {tuning_text(middle)}"
@@ -41,7 +86,7 @@ pub fn sweep_line(minute: Minute, temperature: Temperature, sweep: Sweep) -> Tex
     :closing_dawn => " (last sweep)"
   }
 
-  "{clock(minute)} {degrees(temperature).pad_start(8)}  {verdict}{cause}"
+  "{verdict}{cause}"
 }
 
 fn tuning_text(middle: Middle) -> Text {
@@ -104,7 +149,8 @@ fn middle_of(state: State) -> Middle? {
   }
 }
 
-pub fn closing(outcome: Outcome) -> Text {
+// `asked` is how many requests there were, or none if there was no file of them.
+pub fn closing(outcome: Outcome, asked: Size?) -> Text {
   // A day that ends without the poem says why, in its last line.
   claim if outcome.ending is :never_stored(reason) | :out_of_reach(reason) {
     result.ends_with(": {stop_text(reason)}.\n")
@@ -118,14 +164,21 @@ pub fn closing(outcome: Outcome) -> Text {
   tally = "{outcome.sweeps.with_noun("sweep", "sweeps")}, "
     + "{outcome.readings.with_noun("reading", "readings")} of the poem, "
     + "{outcome.skipped.with_commas()} skipped while stopped."
+  served = if asked is some(count) { "\n{progress_text(outcome.requests, count)}" } else { "" }
+  version = if outcome.requests.is_revised { "revised" } else { "written" }
   ending = match outcome.ending {
     :never_stored(reason) => "The poem was never stored: {stop_text(reason)}.\n"
     :out_of_reach(reason) => "The day ends with the poem out of reach: {stop_text(reason)}.\n"
-    :intact(reading) => "At dawn, the poem reads as it was written:\n\n{quoted(reading)}"
+    :intact(reading) => "At dawn, the poem reads as it was {version}:\n\n{quoted(reading)}"
     :damaged(minute, reading) => "At {clock(minute)}, the poem is DAMAGED:\n\n{quoted(reading)}"
   }
 
-  "{tally}\n{ending}"
+  "{tally}{served}\n{ending}"
+}
+
+fn progress_text(progress: Progress, asked: Size) -> Text {
+  "{progress.done.with_commas()} of {asked.with_noun("request", "requests")} carried out, "
+    + "{progress.late.with_commas()} late."
 }
 
 // The cores can hold any bytes, and some of those would command the terminal.

@@ -13,7 +13,10 @@ expect [0, 59, 1079, 1080, 1440].map(minute => clock(minute))
 test "each change of state has its own words" {
   temperatures: List<Temperature> = [200, 200, 450, 560, 570, 1000, 200]
   var lines = List<Text>()
-  for i, sweep in sweeps_at(temperatures) { lines.push(sweep_line(30 * i, temperatures[i], sweep)) }
+  for i, sweep in sweeps_at(temperatures) {
+    lines.push(event_line(30 * i, temperatures[i], :swept(sweep)))
+  }
+
   expect lines == [
     "06:00  20.0 °C  driving at row 290 mA, column 290 mA, margin 70 mA",
     "06:30  20.0 °C  driving at row 290 mA, column 290 mA, margin 70 mA",
@@ -31,8 +34,8 @@ test "a last sweep that finds less than the allowance says why, and so does the 
   sweep = tender.tick(1440, 650) else panic("a stopped controller makes a last sweep")
   :stopped(reason) = sweep.after else panic("it's too hot to restart")
   why = "margin 30 mA is under the 40 mA safety allowance"
-  expect sweep_line(1440, 650, sweep) == "06:00  65.0 °C  still stopped: {why} (last sweep)"
-  expect closing(Outcome { ending: :out_of_reach(reason) })
+  expect event_line(1440, 650, :swept(sweep)) == "06:00  65.0 °C  still stopped: {why} (last sweep)"
+  expect closing(Outcome { ending: :out_of_reach(reason) }, none)
     .ends_with("\nThe day ends with the poem out of reach: {why}.\n")
 }
 
@@ -57,7 +60,7 @@ test "a plot has the row current across, and the column current up" {
   expect lines[11] == "    300 + . . . . . . . . . .{failures}"
   expect lines[33] == "        +---+---------+---------+---------+---------+---------+---------+"
   expect lines[34] == "  row mA   100       150       200       250       300       350       400"
-  expect sweep_line(1, 5, sweep)
+  expect event_line(1, 5, :swept(sweep))
     == "06:01   0.5 °C  driving at row 140 mA, column 350 mA, margin 40 mA (early sweep)"
 }
 
@@ -68,7 +71,7 @@ test "no currents are marked as chosen during a stop" {
 test "every count in the tally has a comma from 1,000 up" {
   (count, shown) = each((999, "999"), (1000, "1,000"), (1081, "1,081"))
   outcome = Outcome { ending: :intact([]), sweeps: count, readings: count, skipped: count }
-  expect closing(outcome).lines()[0]
+  expect closing(outcome, none).lines()[0]
     == "{shown} sweeps, {shown} readings of the poem, {shown} skipped while stopped."
 }
 
@@ -86,4 +89,32 @@ test "a poem can't command the terminal" {
 
 test "nor can any other bytes" (bytes: List<u8>, text: Text) {
   expect quoted(concat([bytes, text])).chars.all(c => c == '\n' or not c.is_unsafe_to_print())
+}
+
+test "a request's counts get singulars and commas, and its address gets neither" {
+  one = Request { line: 1, minute: 60, address: 1000, action: :write([1]) }
+  many = Request { ..one, action: :write(List.filled(1000, u8(1))) }
+  expect event_line(60, 95, :carried_out(one, :wrote(1)))
+    == "07:00   9.5 °C  wrote 1 byte at 1000, 1 core flipped"
+  expect event_line(61, 95, :carried_out(many, :wrote(1000)))
+    == "07:01   9.5 °C  wrote 1,000 bytes at 1000, 1,000 cores flipped (asked at 07:00)"
+  expect event_line(60, 1000, :waits(many, :nothing_passes))
+    == "07:00 100.0 °C  write of 1,000 bytes at 1000 waits: no pair of currents works on the test patch"
+}
+
+test "the tally has a second line if there was a file of requests, even an empty one" {
+  outcome = Outcome { ending: :intact([]), requests: Progress { done: 1001, late: 1000 } }
+  expect closing(outcome, 1002).lines()[1] == "1,001 of 1,002 requests carried out, 1,000 late."
+  expect closing(outcome, 1002).lines()[2] == "At dawn, the poem reads as it was written:"
+  expect closing(Outcome { ending: :intact([]) }, 0).lines()[1]
+    == "0 of 0 requests carried out, 0 late."
+}
+
+expect escaped(concat([" ~\n\"\\\t\r", [0, 0x1f, 0x7f, 0xff], "é"]))
+  == ` ~\n\"\\\x09\x0d\x00\x1f\x7f\xff\xc3\xa9`
+
+test "what a read shows is printable, and can be written back" (first: u8, rest: List<u8>) {
+  bytes = concat([[first], rest])
+  expect escaped(bytes).bytes.all(byte => 0x20 <= byte <= 0x7e)
+  expect requests.parse("06:00 write 0 \"{escaped(bytes)}\"")[0].action == :write(bytes)
 }
