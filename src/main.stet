@@ -7,7 +7,9 @@ import ./controller { Controller, Minutes, Sweep }
 import ./day
 import ./loom
 import ./plane { Plane, Temperature }
+import ./queue { Event }
 import ./report
+import ./requests { Request }
 import ./weather { Minute, Weather }
 
 const default_poem: [u8] = embed "poem.txt"
@@ -23,6 +25,7 @@ data Options {
   seed: Int = 1,         // chooses the cores and the clouds
   brief: Bool,           // print a line for each sweep, without its plot
   untended: Bool,        // keep the dawn's currents all day, and see what becomes of the poem
+  requests: cli.File?,   // a file of reads and writes, with lines such as: 14:10 write 4 "ring"
 } where dawn <= peak, "--dawn is above --peak"
 
 Options is cli.Cli {
@@ -30,7 +33,8 @@ Options is cli.Cli {
   dawn as "--dawn DEGREES",
   peak as "--peak DEGREES",
   period as "--every MINUTES",
-  brief as "-b --brief"
+  brief as "-b --brief",
+  requests as "--requests FILE"
 }
 
 table exit_code(ending: day.Ending) -> u8 {
@@ -103,30 +107,41 @@ fn main() -> u8 {
   poem = read_poem(options.poem) catch e { return io.report(2, "attic: {e}") }
 
   weave = loom.weave(options.seed, poem.size)
+  asked = read_requests(options.requests, poem, weave.store.bits.size / 8) catch e {
+    return io.report(2, "attic: {e}")
+  }
+
   weather = Weather(options.seed, 10 * options.dawn, 10 * options.peak)
   Console.print(report.opening(poem.size, weave, weather))
   if not options.brief { Console.print(report.legend) }
   Console.print("")
 
+  var is_after_blank_line = true
   outcome = if options.untended {
-    day.run_untended(poem, [], weave, weather, (minute, temperature, event) => {
-      if event is :swept(sweep) { print_sweep(minute, temperature, sweep, options.brief) }
+    day.run_untended(poem, asked, weave, weather, (minute, temperature, event) => {
+      is_after_blank_line = print_event(minute, temperature, event, options.brief)
     })
   } else {
     var tender = Controller(weave, options.period)
-    day.run(poem, [], edit tender, weather, (minute, temperature, event) => {
-      if event is :swept(sweep) { print_sweep(minute, temperature, sweep, options.brief) }
+    day.run(poem, asked, edit tender, weather, (minute, temperature, event) => {
+      is_after_blank_line = print_event(minute, temperature, event, options.brief)
     })
   }
 
-  if options.brief { Console.print("") }
-  Console.print(report.closing(outcome, none).trim_suffix("\n"))
+  if not is_after_blank_line { Console.print("") }
+  Console.print(
+    report.closing(outcome, options.requests.map(_ => Size(asked.size))).trim_suffix("\n")
+  )
   exit_code(outcome.ending)
 }
 
-fn print_sweep(minute: Minute, temperature: Temperature, sweep: Sweep, is_brief: Bool) {
-  Console.print(report.event_line(minute, temperature, :swept(sweep)))
-  if not is_brief { Console.print(report.plot(sweep)) }
+// Returns whether it ended with a blank line, as a plot does.
+fn print_event(minute: Minute, temperature: Temperature, event: Event, is_brief: Bool) -> Bool {
+  Console.print(report.event_line(minute, temperature, event))
+  if is_brief { return false }
+  :swept(sweep) = event else return false
+  Console.print(report.plot(sweep))
+  true
 }
 
 fn read_poem(file: cli.File?) -> List<u8> {
@@ -141,4 +156,11 @@ fn read_poem(file: cli.File?) -> List<u8> {
   }
 
   if file is some(named) { io.read(named.path()) } else { copy default_poem }
+}
+
+fn read_requests(file: cli.File?, poem: [u8], capacity: Size) -> List<Request> {
+  named = file else return []
+  asked = requests.parse(io.read(named.path()))
+  requests.check(asked, poem, capacity)
+  asked
 }

@@ -1,6 +1,6 @@
 // These tests run the real main on a simulated machine.
 import server/scenarios { CommandResult, run_command, write_file }
-import ./plain_day { Request }
+import ./plain_day { Settings }
 
 fn with_tool(scene: fn()) {
   files = [("haiku", "warm slates\nthe iron remembers".bytes), ("empty", "".bytes)]
@@ -116,6 +116,8 @@ test "a bad command line exits with 2, before anything is printed" with scenario
   (arguments, message) = each(
     ("missing", "no such file or folder"),
     (".", "it's a folder"),
+    ("--requests missing", "no such file or folder"),
+    ("--requests .", "it's a folder"),
     ("--peak 101", "--peak"),
     ("--dawn -1", "--dawn"),
     ("--every 0", "--every"),
@@ -306,8 +308,237 @@ test "nor has a day whose poem was never stored" with scenarios {
     """)
 }
 
-fn expect_plain_day(arguments: Str, request: Request) {
-  printout = plain_day.expected("slates", request)
+fn expect_requests(arguments: Str, lines: [Str], exit_code: Int, stdout: Str) {
+  with_tool(() => {
+    expect run_requests("--brief {arguments}", lines) == CommandResult { exit_code, stdout }
+  })
+}
+
+fn run_requests(arguments: Str, lines: [Str]) -> CommandResult {
+  write_file("poem.txt", "The iron holds\nthe line unread.\n")
+  write_file("requests.txt", lines.join("\n") + "\n")
+  run_command("poem.txt {arguments} --requests requests.txt")
+}
+
+test "requests are made in order of time, after any sweep" with scenarios {
+  lines = [
+    "# Not in order of time.",
+    "01:00 read 0 14",
+    "",
+    "09:15 read 4 4",
+    `09:15  write  4  "ring"`,
+    "09:15 read 4 4",
+    "06:00 read 0 1",
+    `14:00 write 30 "/"`,
+  ]
+  expect_requests("--dawn 18 --peak 22 --every 480", lines, exit_code: 0, stdout: """
+    A poem of 32 bytes, 4,096 cores, and a test patch of 256 more.
+    The attic is 18.0 °C at dawn, and will reach 22.0 °C.
+
+    06:00  18.0 °C  driving at row 300 mA, column 300 mA, margin 80 mA
+    06:00  18.0 °C  read 1 byte at 0: "T"
+    09:15  19.4 °C  read 4 bytes at 4: "iron"
+    09:15  19.4 °C  wrote 4 bytes at 4, 11 cores flipped
+    09:15  19.4 °C  read 4 bytes at 4: "ring"
+    14:00  21.8 °C  retuned to row 280 mA, column 280 mA, margin 70 mA
+    14:00  21.8 °C  wrote 1 byte at 30, 1 core flipped
+    22:00  19.0 °C  retuned to row 290 mA, column 290 mA, margin 70 mA
+    01:00  18.4 °C  read 14 bytes at 0: "The ring holds"
+    06:00  18.0 °C  retuned to row 300 mA, column 300 mA, margin 80 mA
+
+    4 sweeps, 1,441 readings of the poem, 0 skipped while stopped.
+    6 of 6 requests carried out, 0 late.
+    At dawn, the poem reads as it was revised:
+
+        The ring holds
+        the line unread/
+
+    """)
+}
+
+test "requests wait in order for the restart" with scenarios {
+  lines = [
+    `19:38 write 4 "wool"`,
+    "13:44 read 0 3",
+    "13:45 read 4 4",
+    `14:00 write 4 "ring"`,
+    "15:30 read 4 4",
+    `18:10 write 6 "sk"`,
+    "19:00 read 0 14",
+  ]
+  expect_requests("--dawn 18 --peak 62 --every 240", lines, exit_code: 0, stdout: """
+    A poem of 32 bytes, 4,096 cores, and a test patch of 256 more.
+    The attic is 18.0 °C at dawn, and will reach 62.0 °C.
+
+    06:00  18.0 °C  driving at row 300 mA, column 300 mA, margin 80 mA
+    07:38  23.0 °C  retuned to row 280 mA, column 280 mA, margin 70 mA (early sweep)
+    08:26  28.1 °C  retuned to row 270 mA, column 270 mA, margin 70 mA (early sweep)
+    09:06  33.1 °C  retuned to row 250 mA, column 250 mA, margin 60 mA (early sweep)
+    09:53  38.1 °C  retuned to row 240 mA, column 240 mA, margin 60 mA (early sweep)
+    10:00  38.9 °C  retuned to row 230 mA, column 230 mA, margin 50 mA
+    10:55  43.9 °C  retuned to row 220 mA, column 220 mA, margin 50 mA (early sweep)
+    11:33  49.0 °C  retuned to row 200 mA, column 200 mA, margin 40 mA (early sweep)
+    12:36  54.0 °C  retuned to row 190 mA, column 190 mA, margin 40 mA (early sweep)
+    13:44  58.9 °C  read 3 bytes at 0: "The"
+    13:45  59.0 °C  STOPPED: margin 30 mA is under the 40 mA safety allowance (early sweep)
+    13:45  59.0 °C  read of 4 bytes at 4 waits: margin 30 mA is under the 40 mA safety allowance
+    14:00  60.5 °C  still stopped: margin 30 mA is under the 40 mA safety allowance
+    14:00  60.5 °C  write of 4 bytes at 4 waits: margin 30 mA is under the 40 mA safety allowance
+    15:30  61.1 °C  read of 4 bytes at 4 waits: margin 30 mA is under the 40 mA safety allowance
+    16:40  55.5 °C  still stopped: margin 40 mA is under the 50 mA needed to restart (early sweep)
+    18:00  51.2 °C  still stopped: margin 40 mA is under the 50 mA needed to restart
+    18:10  49.9 °C  write of 2 bytes at 6 waits: margin 40 mA is under the 50 mA needed to restart
+    18:39  46.2 °C  still stopped: margin 40 mA is under the 50 mA needed to restart (early sweep)
+    19:00  43.5 °C  read of 14 bytes at 0 waits: margin 40 mA is under the 50 mA needed to restart
+    19:38  41.2 °C  RESTARTED at row 230 mA, column 230 mA, margin 50 mA (early sweep)
+    19:38  41.2 °C  read 4 bytes at 4: "iron" (asked at 13:45)
+    19:38  41.2 °C  wrote 4 bytes at 4, 11 cores flipped (asked at 14:00)
+    19:38  41.2 °C  read 4 bytes at 4: "ring" (asked at 15:30)
+    19:38  41.2 °C  wrote 2 bytes at 6, 6 cores flipped (asked at 18:10)
+    19:38  41.2 °C  read 14 bytes at 0: "The risk holds" (asked at 19:00)
+    19:38  41.2 °C  wrote 4 bytes at 4, 10 cores flipped
+    20:44  36.2 °C  retuned to row 240 mA, column 240 mA, margin 50 mA (early sweep)
+    21:43  31.2 °C  retuned to row 260 mA, column 260 mA, margin 60 mA (early sweep)
+    22:00  29.8 °C  driving at row 260 mA, column 260 mA, margin 60 mA
+    00:06  24.8 °C  retuned to row 280 mA, column 280 mA, margin 70 mA (early sweep)
+    02:00  21.0 °C  retuned to row 290 mA, column 290 mA, margin 70 mA
+    06:00  18.0 °C  retuned to row 300 mA, column 300 mA, margin 80 mA
+
+    21 sweeps, 1,088 readings of the poem, 353 skipped while stopped.
+    7 of 7 requests carried out, 5 late.
+    At dawn, the poem reads as it was revised:
+
+        The wool holds
+        the line unread.
+
+    """)
+}
+
+test "even for one at the closing dawn" with scenarios {
+  lines = ["15:00 write 32 \"Still here.\\n\"\r", "05:59 read 24 20\r"]
+  expect_requests("--dawn 50 --peak 62 --every 500", lines, exit_code: 0, stdout: """
+    A poem of 32 bytes, 4,096 cores, and a test patch of 256 more.
+    The attic is 50.0 °C at dawn, and will reach 62.0 °C.
+
+    06:00  50.0 °C  driving at row 200 mA, column 200 mA, margin 40 mA
+    09:36  55.0 °C  retuned to row 190 mA, column 190 mA, margin 40 mA (early sweep)
+    12:55  60.0 °C  STOPPED: margin 30 mA is under the 40 mA safety allowance (early sweep)
+    14:20  61.7 °C  still stopped: margin 30 mA is under the 40 mA safety allowance
+    15:00  62.0 °C  write of 12 bytes at 32 waits: margin 30 mA is under the 40 mA safety allowance
+    19:10  56.7 °C  still stopped: margin 40 mA is under the 50 mA needed to restart (early sweep)
+    22:40  52.8 °C  still stopped: margin 40 mA is under the 50 mA needed to restart
+    05:59  50.0 °C  read of 20 bytes at 24 waits: margin 40 mA is under the 50 mA needed to restart
+    06:00  50.0 °C  RESTARTED at row 200 mA, column 200 mA, margin 40 mA (last sweep)
+    06:00  50.0 °C  wrote 12 bytes at 32, 42 cores flipped (asked at 15:00)
+    06:00  50.0 °C  read 20 bytes at 24: "unread.\\nStill here.\\n" (asked at 05:59)
+
+    7 sweeps, 416 readings of the poem, 1,025 skipped while stopped.
+    2 of 2 requests carried out, 2 late.
+    At dawn, the poem reads as it was revised:
+
+        The iron holds
+        the line unread.
+        Still here.
+
+    """)
+}
+
+test "an untended day makes no request after its first wrong reading" with scenarios {
+  lines = ["06:30 read 4 4", `06:45 write 4 "iron"`, `20:00 write 4 "ring"`]
+  expect_requests("--untended --seed 2", lines, exit_code: 1, stdout: """
+    A poem of 32 bytes, 4,096 cores, and a test patch of 256 more.
+    The attic is 18.0 °C at dawn, and will reach 62.0 °C.
+
+    06:00  18.0 °C  driving at row 300 mA, column 300 mA, margin 80 mA
+    06:30  19.1 °C  read 4 bytes at 4: "iron"
+    06:45  19.6 °C  wrote 4 bytes at 4, 0 cores flipped
+
+    1 sweep, 248 readings of the poem, 0 skipped while stopped.
+    2 of 3 requests carried out, 0 late.
+    At 10:07, the poem is DAMAGED:
+
+        The iron holds�the"line unread/
+
+    """)
+}
+
+test "no request is made if the poem is never stored" with scenarios {
+  lines = [`06:00 write 4 "ring"`]
+  expect_requests("--dawn 56 --peak 56", lines, exit_code: 3, stdout: """
+    A poem of 32 bytes, 4,096 cores, and a test patch of 256 more.
+    The attic is 56.0 °C at dawn, and will reach 56.0 °C.
+
+    06:00  56.0 °C  STOPPED: margin 30 mA is under the 40 mA safety allowance
+
+    1 sweep, 0 readings of the poem, 0 skipped while stopped.
+    0 of 1 request carried out, 0 late.
+    The poem was never stored: margin 30 mA is under the 40 mA safety allowance.
+
+    """)
+}
+
+test "an empty poem can be written during the day, among the plots" with scenarios {
+  with_tool(() => {
+    lines = [`06:00 write 0 "caf\xC3\xa9 \"#1\"\n"`, `12:00 write 11 "é\\"`, "23:00 read 0 14"]
+    write_file("requests.txt", lines.join("\n"))
+    result = run_command("empty --dawn 20 --peak 20 --every 1000 --requests requests.txt")
+    expect result.exit_code == 0
+    expect result.stdout.contains("""
+      350       400
+
+      06:00  20.0 °C  wrote 11 bytes at 0, 32 cores flipped
+      12:00  20.0 °C  wrote 3 bytes at 11, 12 cores flipped
+      22:40  20.0 °C  driving at row 290 mA, column 290 mA, margin 70 mA
+        column mA
+      """)
+
+    expect result.stdout.ends_with("""
+      350       400
+
+      23:00  20.0 °C  read 14 bytes at 0: "caf\\xc3\\xa9 \\"#1\\"\\n\\xc3\\xa9\\\\"
+
+      2 sweeps, 1,441 readings of the poem, 0 skipped while stopped.
+      3 of 3 requests carried out, 0 late.
+      At dawn, the poem reads as it was revised:
+
+          café "#1"
+          é\\
+
+      """)
+  })
+}
+
+test "a plot's own blank line is the only one before the tally" with scenarios {
+  with_tool(() => {
+    result = run_requests("--peak 20 --every 1440", ["07:00 read 0 1"])
+    expect result.stdout.contains("350       400\n\n2 sweeps, ")
+    expect result.stdout.contains("0 late.\nAt dawn, the poem reads as it was written:")
+  })
+}
+
+test "a faulty request exits with 2 and names its line, before anything is printed" with scenarios {
+  filling = "07:00 write 32 \"{"x".repeat(480)}\""
+  with_tool(() => {
+    expect run_requests("-b", [filling, "# The memory is full.", `08:00 write 511 "yz"`])
+      == CommandResult {
+        exit_code: 2,
+        stderr: "attic: line 3: the write goes past the memory's end, which is at 512\n",
+      }
+
+    expect run_requests("-b", [`02:00 write 32 "more"`, "23:00 read 32 4"]) == CommandResult {
+      exit_code: 2,
+      stderr: "attic: line 2: the read goes past the poem's end, which by then is at 32\n",
+    }
+
+    expect run_requests("--dawn 100 --peak 100", ["", "07:00 erase 0 1"]) == CommandResult {
+      exit_code: 2,
+      stderr: "attic: line 2: expected read or write after the time\n",
+    }
+  })
+}
+
+fn expect_plain_day(arguments: Str, settings: Settings) {
+  printout = plain_day.expected("slates", settings)
   with_tool(() => {
     write_file("verse", "slates")
     expect run_command("verse {arguments}")
@@ -315,24 +546,30 @@ fn expect_plain_day(arguments: Str, request: Request) {
   })
 }
 
-fn arguments_for(request: Request) -> Text {
-  "--seed {request.seed} --dawn {request.dawn} --peak {request.peak} --every {request.period}"
-    + if request.is_brief { " --brief" } else { "" }
+fn arguments_for(settings: Settings) -> Text {
+  "--seed {settings.seed} --dawn {settings.dawn} --peak {settings.peak} --every {settings.period}"
+    + if settings.is_brief { " --brief" } else { "" }
 }
 
 test "the default day prints what the plain version says" with scenarios {
-  expect_plain_day("", Request { seed: 1, dawn: 18, peak: 62, period: 30, is_brief: false })
+  expect_plain_day("", Settings { seed: 1, dawn: 18, peak: 62, period: 30, is_brief: false })
 }
 
 test "so do the extreme days" with scenarios {
-  request = each(
-    Request { seed: Int.min_value(), dawn: 0, peak: 100, period: Int.max_value(), is_brief: false },
-    Request { seed: 2, dawn: 50, peak: 100, period: 721, is_brief: false },
-    Request { seed: 3, dawn: 56, peak: 56, period: 1440, is_brief: true },
-    Request { seed: 4, dawn: 100, peak: 100, period: 1, is_brief: false },
+  settings = each(
+    Settings {
+      seed: Int.min_value(),
+      dawn: 0,
+      peak: 100,
+      period: Int.max_value(),
+      is_brief: false,
+    },
+    Settings { seed: 2, dawn: 50, peak: 100, period: 721, is_brief: false },
+    Settings { seed: 3, dawn: 56, peak: 56, period: 1440, is_brief: true },
+    Settings { seed: 4, dawn: 100, peak: 100, period: 1, is_brief: false },
   )
 
-  expect_plain_day(arguments_for(request), request)
+  expect_plain_day(arguments_for(settings), settings)
 }
 
 // Sweeps are slow in a test, so test/run.sh has the day with one each minute.
@@ -340,6 +577,6 @@ type LongPeriod = Int where 120 <= it <= 1500
 
 test "so does any day" (seed: Int, a: Celsius, b: Celsius, period: LongPeriod, is_brief: Bool)
     with scenarios {
-  request = Request { seed, dawn: min(a, b), peak: max(a, b), period, is_brief }
-  expect_plain_day(arguments_for(request), request)
+  settings = Settings { seed, dawn: min(a, b), peak: max(a, b), period, is_brief }
+  expect_plain_day(arguments_for(settings), settings)
 }

@@ -5,7 +5,7 @@
 import ./loom
 import ./weather { Weather }
 
-pub data Request { seed: Int, dawn: Int, peak: Int, period: Int, is_brief: Bool }
+pub data Settings { seed: Int, dawn: Int, peak: Int, period: Int, is_brief: Bool }
 pub data Printout { exit_code: Int, lines: List<Text> }
 
 // The thresholds of the softest and the hardest core. Everything here is in milliamps.
@@ -74,23 +74,23 @@ fn why_stopped(middle: Square?) -> Text {
 }
 
 // The poem is one line of plain text, which fits in one mat.
-pub fn expected(poem: Str, request: Request) -> Printout {
+pub fn expected(poem: Str, settings: Settings) -> Printout {
   var lines: List<Text> = [
     "A poem of {poem.size} bytes, 4,096 cores, and a test patch of 256 more.",
-    "The attic is {request.dawn}.0 °C at dawn, and will reach {request.peak}.0 °C.",
+    "The attic is {settings.dawn}.0 °C at dawn, and will reach {settings.peak}.0 °C.",
   ]
 
-  if not request.is_brief {
+  if not settings.is_brief {
     lines.push("Plots:  . fails   * passes   # passes, within the margin   @ the chosen currents")
   }
 
   lines.push("")
-  grades = loom.weave(request.seed, poem.size).patch.grades.map(grade => Int(grade)).sorted()
-  weather = Weather(request.seed, 10 * request.dawn, 10 * request.peak)
+  grades = loom.weave(settings.seed, poem.size).patch.grades.map(grade => Int(grade)).sorted()
+  weather = Weather(settings.seed, 10 * settings.dawn, 10 * settings.peak)
   var chosen: Square? = none, reason = "", swept_at = 0, sweeps = 0, readings = 0, skipped = 0
   for minute in 0..=1440 {
     tenths: Int = weather.at(minute)
-    is_due = minute % request.period == 0
+    is_due = minute % settings.period == 0
     has_drifted = (tenths - swept_at).abs() >= 50
     if is_due or has_drifted or (minute == 1440 and chosen is none) {
       fall = (4 * (tenths - 200)).floor_div(10)
@@ -123,7 +123,7 @@ pub fn expected(poem: Str, request: Request) -> Printout {
 
       time = "{((minute + 360) % 1440 / 60).zero_pad(2)}:{(minute % 60).zero_pad(2)}"
       lines.push("{time} {"{tenths / 10}".pad_start(3)}.{tenths % 10} °C  {verdict}")
-      if not request.is_brief { lines.append(region.draw(middle, chosen is not none)) }
+      if not settings.is_brief { lines.append(region.draw(middle, chosen is not none)) }
       swept_at = tenths
       sweeps += 1
     }
@@ -131,7 +131,7 @@ pub fn expected(poem: Str, request: Request) -> Printout {
     if chosen is not none { readings += 1 } else if minute == 0 { break } else { skipped += 1 }
   }
 
-  if request.is_brief { lines.push("") }
+  if settings.is_brief { lines.push("") }
   lines.push(
     "{sweeps.with_noun("sweep", "sweeps")}, {readings.with_noun("reading", "readings")} of the poem, {skipped.with_commas()} skipped while stopped."
   )
