@@ -1,6 +1,6 @@
 // These tests run the real main on a simulated machine.
 import server/scenarios { CommandResult, run_command, write_file }
-import ./plain_day { Settings }
+import ./plain_day { Errand, Settings }
 
 fn with_tool(scene: fn()) {
   files = [("haiku", "warm slates\nthe iron remembers".bytes), ("empty", "".bytes)]
@@ -537,11 +537,19 @@ test "a faulty request exits with 2 and names its line, before anything is print
   })
 }
 
-fn expect_plain_day(arguments: Str, settings: Settings) {
-  printout = plain_day.expected("slates", settings)
+fn line_for(errand: Errand) -> Text {
+  time = plain_day.clock(errand.minute)
+  letter = errand.letter else return "{time} read {errand.address} {errand.size}"
+  "{time} write {errand.address} \"{"{Char(letter)}".repeat(errand.size)}\""
+}
+
+fn expect_plain_day(arguments: Str, settings: Settings, errands: [Errand] = []) {
+  printout = plain_day.expected("slates", settings, errands)
+  option = if errands.is_empty() { "" } else { "--requests errands" }
   with_tool(() => {
     write_file("verse", "slates")
-    expect run_command("verse {arguments}")
+    write_file("errands", errands.map(line_for).join("\n"))
+    expect run_command("verse {arguments} {option}")
       == CommandResult { exit_code: printout.exit_code, stdout: printout.lines.join("\n") + "\n" }
   })
 }
@@ -579,4 +587,61 @@ test "so does any day" (seed: Int, a: Celsius, b: Celsius, period: LongPeriod, i
     with scenarios {
   settings = Settings { seed, dawn: min(a, b), peak: max(a, b), period, is_brief }
   expect_plain_day(arguments_for(settings), settings)
+}
+
+type Letter = u8 where 'a' <= it <= 'z'
+type Hour = Int where 0 <= it < 24
+type MinuteOfHour = Int where 0 <= it < 60
+
+// Those that are on the hour often tie with each other, or with a sweep.
+data Wish { hour: Hour, past: MinuteOfHour?, address: u8, size: u8, letter: Letter? }
+
+// Bends each wish to fit the poem as it will be by then, and leaves them in the same order.
+fn errands_for(wishes: [Wish]) -> List<Errand> {
+  var errands = wishes.map(wish => Errand {
+    minute: 60 * wish.hour + (wish.past else 0),
+    address: wish.address,
+    size: wish.size,
+    letter: wish.letter.map(letter => u8(letter)),
+  })
+
+  var poem_size = "slates".size
+  for index in List.filled_by(errands.size, i => i).sorted_by(i => errands[i].minute) {
+    edit errand = errands[index]
+    if errand.letter is none {
+      errand.address %= poem_size
+      errand.size = 1 + errand.size % (poem_size - errand.address)
+    } else {
+      errand.address %= poem_size + 1
+      errand.size = 1 + errand.size % 4
+      poem_size = max(poem_size, errand.address + errand.size)
+    }
+  }
+
+  errands
+}
+
+test "and any day with requests" (
+  seed: Int,
+  a: Celsius,
+  b: Celsius,
+  period: LongPeriod,
+  is_brief: Bool,
+  wishes: List<Wish>,
+) with scenarios {
+  settings = Settings { seed, dawn: min(a, b), peak: max(a, b), period, is_brief }
+  expect_plain_day(arguments_for(settings), settings, errands_for(wishes))
+}
+
+test "and a day with a request in every minute, whenever its stop ends" with scenarios {
+  dawn = each(18, 50)
+  settings = Settings { seed: 1, dawn, peak: 62, period: 500, is_brief: true }
+  errands = List.filled_by(1440, i => Errand {
+    minute: 1439 - i,
+    address: i % 4,
+    size: 3,
+    letter: if i % 3 == 0 { u8('a' + i % 26) } else { none },
+  })
+
+  expect_plain_day(arguments_for(settings), settings, errands)
 }

@@ -8,6 +8,9 @@ import ./weather { Weather }
 pub data Settings { seed: Int, dawn: Int, peak: Int, period: Int, is_brief: Bool }
 pub data Printout { exit_code: Int, lines: List<Text> }
 
+// A read of `size` bytes, or a write of that many copies of a letter. `minute` counts from 06:00.
+pub data Errand { minute: Int, address: Int, size: Int, letter: u8? }
+
 // The thresholds of the softest and the hardest core. Everything here is in milliamps.
 data Region { softest: Int, hardest: Int }
 data Square { row: Int, column: Int, margin: Int }
@@ -73,8 +76,33 @@ fn why_stopped(middle: Square?) -> Text {
   "margin {square.margin} mA is under the {limit}"
 }
 
-// The poem is one line of plain text, which fits in one mat.
-pub fn expected(poem: Str, settings: Settings) -> Printout {
+pub fn clock(minute: Int) -> Text {
+  "{((minute + 360) % 1440 / 60).zero_pad(2)}:{(minute % 60).zero_pad(2)}"
+}
+
+fn stamped(minute: Int, tenths: Int, text: Str) -> Text {
+  "{clock(minute)} {"{tenths / 10}".pad_start(3)}.{tenths % 10} °C  {text}"
+}
+
+fn Errand.place(self) -> Text { "{@size.with_noun("byte", "bytes")} at {@address}" }
+
+// Returns what the errand's line says.
+fn Errand.run(self, edit poem: List<u8>) -> Text {
+  end = @address + @size
+  letter = @letter else return "read {@place()}: \"{poem[@address..end].utf8_lossy()}\""
+  var flipped = 0
+  for at in @address..end {
+    if at == poem.size { poem.push(0) }
+    flipped += Int(poem[at] ^ letter).to_radix(2, 8).count("1")
+    poem[at] = letter
+  }
+
+  "wrote {@place()}, {flipped.with_noun("core", "cores")} flipped"
+}
+
+// The poem is one line of letters, which fits in one mat. The errands are in their file's order,
+// and there's no file if there are none.
+pub fn expected(poem: Str, settings: Settings, errands: [Errand]) -> Printout {
   var lines: List<Text> = [
     "A poem of {poem.size} bytes, 4,096 cores, and a test patch of 256 more.",
     "The attic is {settings.dawn}.0 °C at dawn, and will reach {settings.peak}.0 °C.",
@@ -88,6 +116,7 @@ pub fn expected(poem: Str, settings: Settings) -> Printout {
   grades = loom.weave(settings.seed, poem.size).patch.grades.map(grade => Int(grade)).sorted()
   weather = Weather(settings.seed, 10 * settings.dawn, 10 * settings.peak)
   var chosen: Square? = none, reason = "", swept_at = 0, sweeps = 0, readings = 0, skipped = 0
+  var stored = copy poem.bytes, waiting = List<Errand>(), done = List<Errand>(), late = 0
   for minute in 0..=1440 {
     tenths: Int = weather.at(minute)
     is_due = minute % settings.period == 0
@@ -121,26 +150,51 @@ pub fn expected(poem: Str, settings: Settings) -> Printout {
         verdict.add(if has_drifted { " (early sweep)" } else { " (last sweep)" })
       }
 
-      time = "{((minute + 360) % 1440 / 60).zero_pad(2)}:{(minute % 60).zero_pad(2)}"
-      lines.push("{time} {"{tenths / 10}".pad_start(3)}.{tenths % 10} °C  {verdict}")
+      lines.push(stamped(minute, tenths, verdict))
       if not settings.is_brief { lines.append(region.draw(middle, chosen is not none)) }
       swept_at = tenths
       sweeps += 1
     }
 
     if chosen is not none { readings += 1 } else if minute == 0 { break } else { skipped += 1 }
+    for errand in errands {
+      if errand.minute != minute { continue }
+      waiting.push(errand)
+      if chosen is none {
+        noun = if errand.letter is none { "read" } else { "write" }
+        lines.push(stamped(minute, tenths, "{noun} of {errand.place()} waits: {reason}"))
+      }
+    }
+
+    while chosen is not none and not waiting.is_empty() {
+      errand = waiting.remove(0)
+      var text = errand.run(edit stored)
+      if errand.minute != minute {
+        text.add(" (asked at {clock(errand.minute)})")
+        late += 1
+      }
+
+      lines.push(stamped(minute, tenths, text))
+      done.push(errand)
+    }
   }
 
-  if settings.is_brief { lines.push("") }
+  if lines[lines.size - 1] != "" { lines.push("") }
   lines.push(
     "{sweeps.with_noun("sweep", "sweeps")}, {readings.with_noun("reading", "readings")} of the poem, {skipped.with_commas()} skipped while stopped."
   )
+  if not errands.is_empty() {
+    asked = errands.size.with_noun("request", "requests")
+    lines.push("{done.size.with_commas()} of {asked} carried out, {late.with_commas()} late.")
+  }
+
   if readings == 0 {
     lines.push("The poem was never stored: {reason}.")
   } else if chosen is none {
     lines.push("The day ends with the poem out of reach: {reason}.")
   } else {
-    lines.append(["At dawn, the poem reads as it was written:", "", "    {poem}"])
+    version = if done.any(errand => errand.letter is not none) { "revised" } else { "written" }
+    lines.append(["At dawn, the poem reads as it was {version}:", "", "    {stored.utf8_lossy()}"])
   }
 
   Printout { exit_code: if chosen is none { 3 } else { 0 }, lines }
