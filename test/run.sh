@@ -53,3 +53,28 @@ code=0
 timeout 20 "$PROGRAM" --brief --dawn 56 --peak 56 > out || code=$?
 [ "$code" = 3 ] || { echo "expected exit code 3, but got $code"; exit 1; }
 expect_count 1 'never stored: margin 30 mA is under the 40 mA safety allowance.'
+
+# The built-in poem takes 10,000 requests in seconds. Each write fills the cores with one letter, and
+# a read of them all follows it. The 1,080 pairs from 14:00 to 18:29 wait for the restart.
+awk 'BEGIN {
+  for (i = 0; i < 5000; i++) {
+    minute = 360 + int(i / 4)
+    time = sprintf("%02d:%02d", minute / 60 % 24, minute % 60)
+    text = sprintf("%512s", "")
+    gsub(/ /, sprintf("%c", 97 + i % 26), text)
+    print time " write 0 \"" text "\"" > "requests"
+    print time " read 0 512" > "requests"
+    print text > "written"
+  }
+}'
+timeout 20 "$PROGRAM" --requests requests > out
+expect_count 1 '10,000 of 10,000 requests carried out, 2,160 late.'
+expect_count 2160 ' waits: '
+expect_count 2160 ' (asked at '
+grep -F '  read 512 bytes at 0: ' out | cut -d '"' -f 2 | cmp - written
+[ "$(tail -n 1 out)" = "    $(tail -n 1 written)" ] || { echo "the last write was lost"; exit 1; }
+
+# So does an untended day that's mild enough to reach them all.
+timeout 20 "$PROGRAM" --untended --peak 28 --requests requests > out
+expect_count 1 '10,000 of 10,000 requests carried out, 0 late.'
+grep -F '  read 512 bytes at 0: ' out | cut -d '"' -f 2 | cmp - written
