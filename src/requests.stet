@@ -40,6 +40,17 @@ pub spec fn all_fit(requests: [Request], poem: [u8], capacity: Int) -> Bool {
   every i in 0..requests.size { fits(requests[i], revised(poem, requests, i).size, capacity) }
 }
 
+// Whether they go in order of time, with ties in the file's order.
+pub spec fn in_order(requests: [Request]) -> Bool {
+  every i in 0..requests.size, j in 0..requests.size {
+    if i < j { goes_before(requests[i], requests[j]) }
+  }
+}
+
+pub spec fn goes_before(a: Request, b: Request) -> Bool {
+  a.minute < b.minute or (a.minute == b.minute and a.line < b.line)
+}
+
 pub type Problem =
   | bad_time
   | bad_word
@@ -106,8 +117,15 @@ fn size_after(request: Request, poem_size: Size, capacity: Size) -> Size fails P
 
 // Returns the file's requests in the order that they're to be made.
 pub fn parse(file: [u8]) -> List<Request> fails Fault {
+  claim if succeeds { in_order(result) }
+
   var requests = List<Request>()
   for index, untrimmed in file.split('\n').list() {
+    invariant every request in requests { request.line <= index }
+    invariant every i in 0..requests.size, j in 0..requests.size {
+      if i < j { requests[i].line < requests[j].line }
+    }
+
     line = index + 1
     text = untrimmed.trim()
     if text.is_empty() or text.starts_with("#") { continue }
