@@ -1,9 +1,9 @@
 // Carries out a day's requests in order, and keeps track of what they make of the poem.
 import ./controller { Controller, Stop, Sweep }
 import ./flips { Snapshot }
-import ./memory
+import ./memory { agree_outside, holds }
 import ./plane { Drive, Plane }
-import ./requests { Request }
+import ./requests { Request, all_fit, applied, fits, in_order, revised }
 import ./weather { Minute }
 
 pub type Answer = read(List<u8>) | wrote(flipped: Size)
@@ -20,23 +20,60 @@ pub type Queue {
   // What the cores should hold by now. Readings are judged against it, and nothing is ever read
   // or written from it.
   pub readonly poem: List<u8>,
+
+  // The poem that was stored at dawn, and how many bytes its cores can hold.
+  pub readonly original: ProofOnly<List<u8>>,
+  pub readonly capacity: ProofOnly<Size>,
+}
+  claim in_order(@requests) and all_fit(@requests, @original, @capacity)
+  claim @progress.late <= @progress.done <= @requests.size
+  claim @poem == revised(@original, @requests, @progress.done) and @poem.size <= @capacity
+
+pub fn Queue.new(poem: [u8], requests: [Request], capacity: ProofOnly<Size>) -> Queue {
+  proved require in_order(requests) and all_fit(requests, poem, capacity) and poem.size <= capacity
+
+  Queue { requests, progress: Progress {}, poem, original: proof_only(poem), capacity }
 }
 
-pub fn Queue.new(poem: [u8], requests: [Request]) -> Queue {
-  Queue { requests, progress: Progress {}, poem }
+// Whether exactly the requests from before this minute have been carried out.
+pub spec fn is_done_until(requests: [Request], done: Int, minute: Int) -> Bool {
+  every i in 0..requests.size { (i < done) == (requests[i].minute < minute) }
+}
+
+// Whether none of the requests from this minute on has been.
+pub spec fn is_none_early(requests: [Request], done: Int, minute: Int) -> Bool {
+  every i in 0..requests.size {
+    if i < done { requests[i].minute < minute }
+  }
 }
 
 // Carries out the requests that have waited, and then this minute's. If the controller is stopped,
 // this minute's say that they wait.
 pub fn Queue.serve(edit self, edit tender: Controller, minute: Minute, on_event: fn(Event)) {
+  proved require 8 * @capacity <= tender.store.bits.size and holds(tender.store.bits, 0, @poem)
+  proved require is_none_early(@requests, @progress.done, minute)
+  claim holds(tender.store.bits, 0, @poem) and tender.state == old tender.state
+  claim @progress.done == old @progress.done + carry_out.calls.size
+  claim if tender.state is :driving(_) {
+    is_done_until(@requests, @progress.done, minute + 1)
+  } else {
+    @progress == old @progress and carry_out never called
+  }
+
   if tender.state is :stopped(reason) {
     for request in arrivals(@requests, minute) { on_event(:waits(request, reason)) }
     return
   }
 
   while @is_next_due(minute) {
+    invariant holds(tender.store.bits, 0, @poem) and tender.state == old tender.state
+    invariant @progress.done == old @progress.done + carry_out.calls.size
+    invariant is_none_early(@requests, @progress.done, minute + 1)
+
     request = @requests[@progress.done]
+    spec before = tender.store.bits
     on_event(:carried_out(request, carry_out(edit tender, request)))
+    proof cores_follow_poem(@poem, request, before, tender.store.bits)
     @finish_next(minute)
   }
 }
@@ -49,9 +86,22 @@ pub fn Queue.serve_untended(
   minute: Minute,
   on_event: fn(Event),
 ) {
+  proved require 8 * @capacity <= cores.bits.size
+  proved require is_none_early(@requests, @progress.done, minute)
+  claim cores.is_like(old cores) and is_done_until(@requests, @progress.done, minute + 1)
+  claim @progress.done == old @progress.done + carry_out_untended.calls.size
+  spec is_safe = (old cores).works_with(drive) and holds(old cores.bits, 0, old @poem)
+  claim if is_safe { holds(cores.bits, 0, @poem) }
+
   while @is_next_due(minute) {
+    invariant cores.is_like(old cores) and is_none_early(@requests, @progress.done, minute + 1)
+    invariant @progress.done == old @progress.done + carry_out_untended.calls.size
+    invariant if is_safe { holds(cores.bits, 0, @poem) }
+
     request = @requests[@progress.done]
+    spec before = cores.bits
     on_event(:carried_out(request, carry_out_untended(edit cores, request, drive)))
+    proof cores_follow_poem(@poem, request, before, cores.bits)
     @finish_next(minute)
   }
 }
@@ -67,6 +117,8 @@ fn Queue.is_next_due(self, minute: Minute) -> Bool {
 
 fn Queue.finish_next(edit self, minute: Minute) {
   require @progress.done < @requests.size
+  claim @progress.done == old @progress.done + 1
+  claim @poem == applied(old @poem, @requests[old @progress.done])
 
   request = @requests[@progress.done]
   @progress.done += 1
@@ -77,8 +129,41 @@ fn Queue.finish_next(edit self, minute: Minute) {
   }
 }
 
+// Whether the cores changed just as a request asks: a read changes none, and a write stores its
+// text and changes no core outside it.
+pub spec fn is_obeyed(request: Request, before: [Bool], after: [Bool]) -> Bool {
+  match request.action {
+    :read(_) => after == before
+    :write(text) => holds(after, request.address, text)
+      and agree_outside(after, before, request.address, text.size)
+  }
+}
+
+proof fn cores_follow_poem(poem: [u8], request: Request, before: [Bool], after: [Bool]) {
+  require request.address <= poem.size
+  claim if holds(before, 0, poem) and is_obeyed(request, before, after) {
+    holds(after, 0, applied(poem, request))
+  }
+}
+
 fn carry_out(edit tender: Controller, request: Request) -> Answer {
   require tender.state is :driving(_)
+  proved require 8 * (request.address + request.size()) <= tender.store.bits.size
+  claim is_obeyed(request, old tender.store.bits, tender.store.bits)
+  claim tender.state == old tender.state
+
+  // It's one call of the controller, for just what was asked, and a read shows what that gave.
+  claim before Controller.write(_, address, bytes) {
+    address == request.address and request.action is :write(text) and bytes == text
+  }
+
+  claim Controller.read.calls.size + Controller.write.calls.size == 1
+  claim if request.action is :read(size) {
+    result is :read(bytes)
+      and last Controller.read returned bytes
+      and bytes.size == size
+      and holds(tender.store.bits, request.address, bytes)
+  }
 
   match request.action {
     :read(size) => Answer.read(tender.read(request.address, size))
@@ -93,6 +178,10 @@ fn carry_out(edit tender: Controller, request: Request) -> Answer {
 }
 
 fn carry_out_untended(edit cores: Plane, request: Request, drive: Drive) -> Answer {
+  proved require 8 * (request.address + request.size()) <= cores.bits.size
+  claim cores.is_like(old cores)
+  claim if cores.works_with(drive) { is_obeyed(request, old cores.bits, cores.bits) }
+
   match request.action {
     :read(size) => :read(memory.read(edit cores, request.address, size, drive))
     :write(text) => {
