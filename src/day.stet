@@ -203,7 +203,15 @@ spec fn is_dawn_drive(drive: Drive) -> Bool {
     }
 }
 
-// Whether nothing but the temperature has changed since the cores were last written or read.
+// Whether the cores are as warm as this minute's weather, and the currents are still the dawn's.
+spec fn is_as_asked(cores: Plane, weather: Weather, drive: Drive) -> Bool {
+  read_untended.calls.size <= day_minutes
+    and cores.temperature == weather.at(read_untended.calls.size)
+    and is_dawn_drive(drive)
+}
+
+// Whether nothing but the temperature has changed since the last reading, or since the poem was
+// stored if there's been none.
 spec fn is_as_left(cores: Plane) -> Bool {
   if memory.read called {
     last memory.read(left, _, _, _) returned _
@@ -229,10 +237,12 @@ pub fn run_untended(
   proved require stands_for(weave.patch, weave.store)
   proved require in_order(requests) and all_fit(requests, poem, weave.store.bits.size / 8)
 
-  // Here too the poem is stored on any cool morning, just once, and before any reading.
+  // Here too the poem is stored on any cool morning, just once, and before any request or reading.
   claim if weather.dawn < runs_below { result.ending is not :never_stored(_) }
-  claim before memory.write { memory.write never called and memory.read never called }
-  claim before memory.read { memory.write(_, 0, poem, _) returned _ }
+  claim before store_untended { memory.write never called and memory.read never called }
+  claim before Queue.serve_untended { store_untended(_, poem, _) returned _ }
+  claim never uses memory.write except [store_untended, queue.carry_out_untended]
+  claim never uses memory.read except [read_untended, queue.carry_out_untended]
   claim never uses Plane.pulse except [Controller.tick, memory.read, memory.write]
 
   // On a hotter one, only the dawn's sweep can refuse it, and the day gives that sweep's reason.
@@ -241,37 +251,49 @@ pub fn run_untended(
     any Controller.tick returned some(sweep) { sweep.after == :stopped(reason) }
   }
 
-  // The cores meet each minute's weather in turn, and then that minute's reading.
-  claim before memory.read(cores, _, _, _) {
-    memory.read.calls.size <= day_minutes
-      and cores.temperature == weather.at(memory.read.calls.size)
+  // The cores meet each minute's weather in turn, and are always driven with the dawn's currents.
+  claim before memory.read(cores, _, _, drive) { is_as_asked(cores, weather, drive) }
+  claim before memory.write(cores, _, _, drive) { is_as_asked(cores, weather, drive) }
+
+  // They're the woven cores, left as the last call left them.
+  claim before store_untended(cores, _, _) { cores.grades == old weave.store.grades }
+  claim before Queue.serve_untended(_, cores, _, _, _) { is_as_left(cores) }
+  claim before read_untended(cores, _, _) {
+    Queue.serve_untended.calls.size == read_untended.calls.size + 1
+      and last Queue.serve_untended(_, left, _, _, _) returned _
+      and identical(left, cores)
   }
 
-  // They're the woven cores, left as the last call left them, and driven with the dawn's currents.
-  claim before memory.write(cores, _, _, drive) {
-    cores.grades == old weave.store.grades
-      and cores.temperature == weather.dawn
-      and is_dawn_drive(drive)
+  // Each request is made once, in order, and in its own minute, until the day ends.
+  claim before queue.carry_out_untended(_, request, _) {
+    done = queue.carry_out_untended.calls.size
+    done < requests.size
+      and request == requests[done]
+      and request.minute == read_untended.calls.size
   }
 
-  claim before memory.read(cores, _, _, drive) { is_as_left(cores) and is_dawn_drive(drive) }
+  claim result.requests.done == queue.carry_out_untended.calls.size
+  claim is_done_until(requests, result.requests.done, result.readings)
 
-  claim result.readings == memory.read.calls.size
+  claim result.readings == read_untended.calls.size
   claim if result.ending is :intact(_) { result.readings == day_minutes + 1 }
   claim if result.ending is :damaged(minute, _) { result.readings == minute + 1 }
 
   // Nothing stops it. The verdict is true of the reading that it shows, which the cores gave.
   claim result.ending is not :out_of_reach(_)
-  claim if result.ending is :intact(reading) { reading == poem }
-  claim if result.ending is :damaged(_, reading) { reading != poem }
+  spec final = revised(poem, requests, result.requests.done)
+  claim if result.ending is :intact(reading) { reading == final }
+  claim if result.ending is :damaged(_, reading) { reading != final and reading.size == final.size }
   claim if result.ending is :intact(reading) | :damaged(_, reading) {
-    last memory.read returned reading
+    last read_untended returned reading
   }
 
   // No wrong reading is passed over, and only real heat causes one. The allowance alone covers
   // 10 °C of warming.
-  claim before memory.read {
-    every memory.read returned reading { reading == poem }
+  claim before Queue.serve_untended {
+    read_untended never called
+      or (last read_untended returned reading
+        and reading == revised(poem, requests, queue.carry_out_untended.calls.size))
   }
 
   claim if weather.peak - weather.dawn <= 100 { result.ending is not :damaged(_, _) }
@@ -285,14 +307,27 @@ pub fn run_untended(
   }
 
   var store = copy tender.store
-  memory.write(edit store, 0, poem, drive)
+  store_untended(edit store, poem, drive)
   var outcome = Outcome { ending: :never_stored(:not_swept), sweeps: 1 }
   var pending = Queue(poem, requests, proof_only(store.bits.size / 8))
   for minute in 0..day_minutes + 1 {
-    invariant memory.read.calls.size == minute and outcome.readings == minute
+    invariant read_untended.calls.size == minute and outcome.readings == minute
+    invariant Queue.serve_untended.calls.size == minute
+    invariant store.bits.size / 8 == pending.capacity
+    invariant pending.requests == requests and pending.original == poem
+    invariant pending.progress.done == queue.carry_out_untended.calls.size
+    invariant outcome.requests == pending.progress
+    invariant is_done_until(requests, pending.progress.done, minute)
+    invariant is_as_left(store)
+    invariant if minute > 0 {
+      outcome.ending is :intact(reading)
+        and reading == pending.poem
+        and last read_untended returned reading
+    }
+
     invariant has_margin(store, weather.dawn, drive, 40)
     invariant if weather.peak - weather.dawn <= 100 {
-      holds(store.bits, 0, poem) and outcome.ending is not :damaged(_, _)
+      holds(store.bits, 0, pending.poem) and outcome.ending is not :damaged(_, _)
     }
 
     temperature = weather.at(minute)
@@ -300,11 +335,31 @@ pub fn run_untended(
     prove if weather.peak - weather.dawn <= 100 { store.works_with(drive) }
     pending.serve_untended(edit store, drive, minute, event => on_event(minute, temperature, event))
     outcome.requests = pending.progress
-    outcome.record(minute, memory.read(edit store, 0, pending.poem.size, drive), pending.poem)
+    outcome.record(minute, read_untended(edit store, pending.poem.size, drive), pending.poem)
     if outcome.ending is :damaged(_, _) { break }
   }
 
   outcome
+}
+
+fn store_untended(edit cores: Plane, poem: [u8], drive: Drive) {
+  require 8 * poem.size <= cores.bits.size
+  claim memory.write.calls.size == 1
+  claim before memory.write(given, address, bytes, _) {
+    identical(given, old cores) and address == 0 and bytes == poem
+  }
+
+  memory.write(edit cores, 0, poem, drive)
+}
+
+fn read_untended(edit cores: Plane, size: Size, drive: Drive) -> List<u8> {
+  require 8 * size <= cores.bits.size
+  claim memory.read.calls.size == 1 and last memory.read returned result
+  claim before memory.read(given, address, count, _) {
+    identical(given, old cores) and address == 0 and count == size
+  }
+
+  memory.read(edit cores, 0, size, drive)
 }
 
 fn Outcome.record(edit self, minute: Minute, take reading: List<u8>, poem: [u8]) {

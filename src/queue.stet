@@ -78,6 +78,16 @@ pub fn Queue.serve(edit self, edit tender: Controller, minute: Minute, on_event:
   }
 }
 
+// Whether the cores are as the last untended request left them, or as at first if there's been
+// none.
+spec fn is_as_left(cores: Plane, at_first: Plane) -> Bool {
+  if carry_out_untended called {
+    last carry_out_untended(left, _, _) returned _ and identical(left, cores)
+  } else {
+    identical(cores, at_first)
+  }
+}
+
 // The same without a controller. Nothing waits, whatever harm these currents do.
 pub fn Queue.serve_untended(
   edit self,
@@ -93,10 +103,15 @@ pub fn Queue.serve_untended(
   spec is_safe = (old cores).works_with(drive) and holds(old cores.bits, 0, old @poem)
   claim if is_safe { holds(cores.bits, 0, @poem) }
 
+  // No harm is undone. Each request finds the cores as the last one left them.
+  claim before carry_out_untended(given, _, _) { is_as_left(given, old cores) }
+  claim is_as_left(cores, old cores)
+
   while @is_next_due(minute) {
     invariant cores.is_like(old cores) and is_none_early(@requests, @progress.done, minute + 1)
     invariant @progress.done == old @progress.done + carry_out_untended.calls.size
     invariant if is_safe { holds(cores.bits, 0, @poem) }
+    invariant is_as_left(cores, old cores)
 
     request = @requests[@progress.done]
     spec before = cores.bits
@@ -181,6 +196,25 @@ fn carry_out_untended(edit cores: Plane, request: Request, drive: Drive) -> Answ
   proved require 8 * (request.address + request.size()) <= cores.bits.size
   claim cores.is_like(old cores)
   claim if cores.works_with(drive) { is_obeyed(request, old cores.bits, cores.bits) }
+
+  // It's one read or write of these very cores, for just what was asked, and nothing is put back.
+  claim memory.read.calls.size + memory.write.calls.size == 1
+  claim before memory.read(given, address, size, _) {
+    identical(given, old cores) and address == request.address and request.action == :read(size)
+  }
+
+  claim before memory.write(given, address, bytes, _) {
+    identical(given, old cores)
+      and address == request.address
+      and request.action is :write(text)
+      and bytes == text
+  }
+
+  claim every memory.read(left, _, _, _) returned bytes {
+    identical(left, cores) and result is :read(shown) and shown == bytes
+  }
+
+  claim every memory.write(left, _, _, _) returned _ { identical(left, cores) }
 
   match request.action {
     :read(size) => :read(memory.read(edit cores, request.address, size, drive))
