@@ -9,7 +9,7 @@ import ./loom
 import ./plane { Plane, Temperature }
 import ./queue { Event }
 import ./report
-import ./requests { Request }
+import ./requests { Request, all_fit, in_order }
 import ./weather { Minute, Weather }
 
 const default_poem: [u8] = embed "poem.txt"
@@ -50,17 +50,29 @@ spec fn is_exit_for(code: Int, ending: day.Ending) -> Bool {
     and (code == 3) == (ending is :never_stored(_) | :out_of_reach(_))
 }
 
-// Whether a day is given the very poem, cores and weather that main prepared.
-spec fn is_asked_for(poem: [u8], store: Plane, weather: Weather) -> Bool {
+// Whether a day is given the very poem, requests, cores and weather that main prepared.
+spec fn is_asked_for(poem: [u8], asked: [Request], store: Plane, weather: Weather) -> Bool {
   any read_poem returned given { given == poem }
+    and any read_requests returned listed { listed == asked }
     and any loom.weave returned weave { identical(weave.store, store) }
     and any Weather.new returned made { identical(made, weather) }
+}
+
+// Whether the command line or one of its files was refused.
+spec fn is_refused() -> Bool {
+  cli.read<Options> failed _ or read_poem failed _ or read_requests failed _
 }
 
 fn main() -> u8 {
   // The day is the one that was asked for.
   claim before read_poem(file) {
     any cli.read<Options> returned options { file == options.poem }
+  }
+
+  claim before read_requests(file, poem, capacity) {
+    any cli.read<Options> returned options { file == options.requests }
+      and any read_poem returned given { given == poem }
+      and any loom.weave returned weave { capacity == weave.store.bits.size / 8 }
   }
 
   claim before loom.weave(seed, _) {
@@ -73,23 +85,21 @@ fn main() -> u8 {
     }
   }
 
-  claim before day.run(poem, _, tender, weather, _) {
+  claim before day.run(poem, asked, tender, weather, _) {
     any cli.read<Options> returned options {
       not options.untended and tender.period == options.period
-    } and is_asked_for(poem, tender.store, weather)
+    } and is_asked_for(poem, asked, tender.store, weather)
   }
 
-  claim before day.run_untended(poem, _, weave, weather, _) {
+  claim before day.run_untended(poem, asked, weave, weather, _) {
     any cli.read<Options> returned options { options.untended }
-      and is_asked_for(poem, weave.store, weather)
+      and is_asked_for(poem, asked, weave.store, weather)
   }
 
   // The exit code tells the truth about it, and only bad input keeps it from being run.
-  claim day.run called
-    or day.run_untended called
-    or cli.read<Options> failed _
-    or read_poem failed _
-  claim if read_poem failed _ { result == 2 }
+  claim day.run called or day.run_untended called or is_refused()
+  claim if read_poem failed _ or read_requests failed _ { result == 2 }
+  claim before Console.print { read_requests returned _ or cli.read<Options> failed _ }
   claim every day.run returned outcome { is_exit_for(result, outcome.ending) }
   claim every day.run_untended returned outcome { is_exit_for(result, outcome.ending) }
 
@@ -99,7 +109,7 @@ fn main() -> u8 {
       or any day.run_untended returned outcome { outcome == reported }
   }
 
-  claim cli.read<Options> failed _ or read_poem failed _ or any report.closing returned text {
+  claim is_refused() or any report.closing returned text {
     last Console.print(line) returned _ and line == text.trim_suffix("\n")
   }
 
@@ -159,6 +169,23 @@ fn read_poem(file: cli.File?) -> List<u8> {
 }
 
 fn read_requests(file: cli.File?, poem: [u8], capacity: Size) -> List<Request> {
+  claim if succeeds { in_order(result) and all_fit(result, poem, capacity) }
+
+  // They're all that the named file lists, and are refused only if it's unreadable or has a fault.
+  claim fails == (io.read failed _ or requests.parse failed _ or requests.check failed _)
+  claim before requests.parse(listed) {
+    file is some(named)
+      and any io.read(path, _) returned contents { path == named.path() and listed == contents }
+  }
+
+  claim before requests.check(listed, checked, room) {
+    last requests.parse returned listed and checked == poem and room == capacity
+  }
+
+  claim if succeeds {
+    if file is none { result.is_empty() } else { last requests.parse returned result }
+  }
+
   named = file else return []
   asked = requests.parse(io.read(named.path()))
   requests.check(asked, poem, capacity)
