@@ -12,6 +12,7 @@ evening.
     tmp/attic --brief                              # a line for each sweep
     tmp/attic --brief --untended --seed 2          # never retune, and see the poem spoil
     tmp/attic SPEC.md --peak 45 --every 60         # your own poem, on a milder day
+    tmp/attic --brief --requests requests.txt      # read and revise the poem during the day
 
 Some of the lines from `--brief`:
 
@@ -21,10 +22,32 @@ Some of the lines from `--brief`:
     18:30  47.3 °C  RESTARTED at row 210 mA, column 210 mA, margin 50 mA
 
 `--help` lists the options. The exit code is 0 if the poem is read back intact at the end, 1 if it's
-damaged, 2 for a bad option or an unreadable file, and 3 if the dawn had too little margin to store
-it. The default day takes about a tenth of a second, and a day with a poem of 100 KB about eight
-seconds. `--untended` can be much slower if the heat doesn't spoil the poem, as when its bits are
-all the same: 100 KB of those can take two minutes.
+damaged, 2 for a bad option, an unreadable file or a faulty request, and 3 if the dawn had too
+little margin to store it. The default day takes about a tenth of a second, and a day with a poem of
+100 KB about eight seconds. `--untended` can be much slower if the heat doesn't spoil the poem, as
+when its bits are all the same: 100 KB of those can take two minutes.
+
+## Requests
+`--requests FILE` reads and writes the poem at the times that you choose, one request to a line:
+
+    # A time, a word, a byte's address, and then a length or a text.
+    09:15 read 9 5
+    14:10 write 9 "Rings"
+
+Text stands for its own bytes, with the escapes `\n`, `\"`, `\\` and `\xHH`. Requests go in order of
+time, from 06:00 round to 05:59, and ties go in the file's order. A read has to lie inside the poem
+as earlier requests leave it. A write starts inside it or right at its end, and may lengthen it to
+fill the cores that were woven. A line that breaks these rules is named before anything is printed.
+
+While the controller is stopped, requests wait in order for the restart:
+
+    09:15  34.1 °C  read 5 bytes at 9: "Cores"
+    14:10  60.7 °C  write of 5 bytes at 9 waits: margin 30 mA is under the 40 mA safety allowance
+    18:30  47.3 °C  wrote 5 bytes at 9, 8 cores flipped (asked at 14:10)
+
+With `--untended` they never wait, whatever harm they do. 10,000 requests on the built-in poem take
+under half a second while the currents work. Once they don't, each pulse flips cores all along its
+wires, so 10,000 untended requests for the whole memory, all in one hot minute, can take 25 seconds.
 
 ## The model
 - **Cores** are woven in mats of 64 by 64, as many as the poem needs. Each switches at 400 ± 30 mA at
@@ -42,7 +65,8 @@ all the same: 100 KB of those can take two minutes.
   40 mA restarts it. With less it would stay stopped and exit with 3, but no day here ends that way.
 
 ## What's proved
-These hold for every poem, seed and sequence of temperatures that the model allows.
+These hold for every poem, seed, file of requests and sequence of temperatures that the model
+allows.
 
 **The cores**
 - A threshold falls by 4 mA a degree. A pulse switches exactly the cores whose thresholds it reaches,
@@ -64,24 +88,35 @@ These hold for every poem, seed and sequence of temperatures that the model allo
   They pulse the memory's own cores at their present temperature, and the controller undoes nothing.
 
 **A tended day**
-- The poem is written once, before any reading. Each minute the cores then take the weather's
-  temperature, and the poem is read unless the controller is stopped. No reading is wrong, and the
-  counts of readings made and skipped are exact.
-- A poem that was stored is read back intact at the closing dawn, however hot the afternoon and
-  whatever `--every` is. The cores still hold it afterwards.
+- The poem is stored once, before any request or reading. Each minute the cores then take the
+  weather's temperature, and unless the controller is stopped, the requests that are due are carried
+  out and the poem is read. The counts of requests carried out, and of readings made and skipped,
+  are exact.
+- If the poem is stored, every request is carried out exactly once, in order, at the first minute
+  from its time when the controller is driving. If it isn't, none is.
+- Every read and every reading comes from the cores, and gives the poem with all earlier writes
+  applied. Once it's stored, only requests write, and each changes only its addressed cores.
+- A poem that was stored is read back intact at the closing dawn, with all its revisions, however
+  hot the afternoon and whatever `--every` is. The cores still hold it afterwards.
 - If the dawn is under 55 °C, the poem is stored. If the peak is too, no reading is skipped.
 
 **An untended day**
 - It stores the poem unless the dawn's sweep finds too little margin, so always under 55 °C. It
-  writes it once, and reads the same cores each minute, with the currents that this sweep chose.
-- It ends as damaged at the first wrong reading, and as intact only if all 1,441 were right. If the
-  peak is at most 10 °C above the dawn, no reading is wrong.
+  stores it once, and reads the same cores each minute, with the currents that this sweep chose.
+- Until the day ends, each request is made once, in order, in its own minute and with those
+  currents. Nothing else writes, and no harm is undone.
+- It ends as damaged at the first reading that isn't the poem as revised so far, and as intact only
+  if all 1,441 were right. If the peak is at most 10 °C above the dawn, no reading is wrong.
 
 **The command**
-- It runs a day unless the command line or the poem's file is refused. The seed goes to both the
+- It runs a day unless the command line or one of its files is refused. The seed goes to both the
   cores and the clouds, and `--dawn`, `--peak`, `--every` and `--untended` choose the day.
 - The poem is what was read from the named file, byte for byte, or else the built-in one. If the
   file can't be read, the exit code is 2.
+- The requests are those that were parsed from the named file, in order of time and then of line.
+  Once parsed, they're accepted exactly if each fits the poem and the cores as the earlier ones
+  leave them. If the file is refused, the exit code is 2, and nothing of the day is printed. Parsing
+  its lines, and naming the faulty one, are only tested.
 - The exit code is 0, 1 or 3 according to how the day ended. The last thing printed is that day's
   closing text, which ends with the controller's reason or else quotes the last reading.
 - Its own code never panics.
@@ -92,19 +127,23 @@ These hold for every poem, seed and sequence of temperatures that the model allo
 - A stop is judged on the patch, whose other cores may be more extreme than any in the memory. So it
   can come a little before the memory itself needs it.
 - They cover little of what's printed. It's only tested that every sweep is shown, with the right
-  time, temperature and plot. So are the closing text's counts, its verdict of intact or damaged, and
-  how it words the reason and quotes the reading.
+  time, temperature and plot, and every request with its answer, its wait and its count of flipped
+  cores. So are the closing text's counts, including the late requests, its verdict of written,
+  revised or damaged, and how it words the reason and quotes the reading.
 - They don't cover time, running out of memory on a huge poem, or output that can't be written, which
   ends the command with 101, or with 141 for a closed pipe.
 
 ## What's only tested
 All that a tended day prints is compared with a plain version, src/plain_day.tests, for the default
-day, a few extreme ones, and generated ones with sweeps at least two hours apart. That covers the
-plots, the wording, the count of sweeps, the drivers' currents, and which of several equally wide
-squares is chosen. The plain version takes its cores and weather from the program.
+day, a few extreme ones, and generated ones with sweeps at least two hours apart, with and without
+requests. That covers the plots, the wording, the count of sweeps, the drivers' currents, which of
+several equally wide squares is chosen, the requests' lines, and that unused cores hold 0. The plain
+version takes its cores and weather from the program.
 
 Other tests cover how the cores' grades are spread; the weather between dawn and the peak, and back;
-parsing the command line, and exiting with 2 for a bad one; making the poem safe to print; when an
-untended poem spoils on a hotter day, and how that's printed; and speed, with poems of up to 100 KB.
+parsing the command line, and exiting with 2 for a bad one; the escapes in a request's text and in
+what a read shows; making the poem safe to print; when an untended poem spoils on a hotter day, and
+how that's printed; the stray cores that an untended write flips; and speed, with poems of up to
+100 KB, and with 10,000 requests.
 No day reaches a closing sweep with under 40 mA, so its wording is tested apart from the command.
 No rule relies on a check at run time.

@@ -54,8 +54,8 @@ timeout 20 "$PROGRAM" --brief --dawn 56 --peak 56 > out || code=$?
 [ "$code" = 3 ] || { echo "expected exit code 3, but got $code"; exit 1; }
 expect_count 1 'never stored: margin 30 mA is under the 40 mA safety allowance.'
 
-# The built-in poem takes 10,000 requests in seconds. Each write fills the cores with one letter, and
-# a read of them all follows it. The 1,080 pairs from 14:00 to 18:29 wait for the restart.
+# The built-in poem takes 10,000 requests in seconds. Each write fills the cores with one letter,
+# and a read of them all follows it. The 1,080 pairs from 14:00 to 18:29 wait for the restart.
 awk 'BEGIN {
   for (i = 0; i < 5000; i++) {
     minute = 360 + int(i / 4)
