@@ -1,25 +1,28 @@
 # Notes
 
 ## Open questions about the spec
-None.
+- Is an extra early sweep all right with `--allowance 10`? Thresholds fall by 20 mA in the 5 °C that may pass between sweeps, so a 10 mA margin could run out unseen and the poem be damaged, against rule 6. The ticket doesn't mention this. For now, a controller that's driving with only 10 mA also sweeps after 2.5 °C of warming. No other allowance is affected.
 
 ## Rules that must always hold
 1. With currents inside the working margin, a read gives me what's stored, and leaves the poem as it was.
 2. With currents inside the working margin, a write stores what I gave it, and changes only the addressed cores.
 3. Sweeping never disturbs the poem.
 4. The plot tells the truth about which currents work, and the controller moves to the middle of those that do.
-5. When too little margin remains, the controller stops driving the memory and says why. It never drives the memory unless its last sweep found the whole safety allowance. It never stops without cause, and too little margin on the test patch is cause enough.
-6. Whatever the weather, the controller never damages my poem.
+5. When too little margin remains, the controller stops driving the memory and says why. It never drives the memory unless its last sweep found the whole safety allowance that I chose, and every reason that it gives for a stop is true. It never stops without cause, and too little margin on the test patch is cause enough.
+6. Whatever the weather and the allowance, the controller never damages my poem.
 7. The cores keep my poem by themselves. It's stored once, and then only my writes change it, each in only its addressed cores. They still hold it when the day ends, however long the controller was stopped. (`--untended` is there to show what happens without this care.)
 8. The command runs the day that I asked for, and exits with 0 only if my poem, as I revised it, was read back intact at its end.
 9. On a tended day, a poem that was stored at dawn is read back intact at the closing dawn, however hot the afternoon and whatever `--every` is.
 10. On a tended day that stores my poem, every request is carried out exactly once, in order, at the first minute from its time when the controller is driving.
 11. On such a day, heat changes only when requests happen. Every read, and the closing dawn, gives my poem with all earlier writes applied.
+12. Without `--allowance`, or with `--allowance 40`, every day is exactly as it was before that option.
 
 ## Other rules that a user would notice
 - A day is 1,441 readings, since both dawns count. Scheduled sweeps are counted from 06:00, and an early sweep doesn't move them.
-- A stop isn't for good. The controller goes on sweeping the patch, and restarts once a sweep finds 50 mA, or 40 mA at the closing dawn.
-- 5 °C of drift since the last sweep, up or down, brings an early sweep, even during a stop.
+- The allowance is 10, 20, 30, 40, 50 or 60 mA. It decides whether the poem is stored, and on a tended day when the controller stops, but never which currents it chooses.
+- A stop isn't for good. The controller goes on sweeping the patch, and restarts once a sweep finds 10 mA more than the allowance, or just the allowance at the closing dawn.
+- A reason names the allowance if the margin is under that, and otherwise the margin that's needed to restart.
+- 5 °C of drift since the last sweep, up or down, brings an early sweep, even during a stop. So does 2.5 °C of warming, while the controller is driving with a margin of 10 mA.
 - There's never more than one sweep in a minute. One that's on schedule isn't marked as early or last, and an early one isn't marked as last. A last sweep is counted and plotted like any other, and a controller that's driving makes none.
 - The patch matches the memory's softest and hardest cores, and its other cores may be more extreme. So `--dawn 56 --peak 56` refuses a poem that the memory itself has the margin for.
 - Every count in the tally has a comma from 1,000 up.
