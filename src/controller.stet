@@ -7,43 +7,45 @@ import ./tuning { Middle, find_middle, is_clear }
 import ./weather { day_minutes }
 
 // The safety allowance, in milliamps: the least margin with which the memory is driven.
-pub const allowance = 40
+pub type Allowance = Int where 10 <= it <= 60 and it % 10 == 0
+pub const default_allowance = 40
 
 // After a stop it takes one level more. The plot's margin wavers by a level as the thresholds slide
 // across its grid, so without this the controller would stop and start while the attic still warms.
 // That can't happen after the closing dawn, so then the allowance is enough.
-pub const restart_margin = allowance + level_milliamps
+pub fn restart_margin(allowance: Allowance) -> Int { allowance + level_milliamps }
 
-// A change of 5 °C since the last sweep moves the thresholds by half of the allowance.
+// A change of 5 °C since the last sweep moves the thresholds by 20 mA.
 const max_drift = 50
 
-// What those limits come to for the worst cores that could be woven: the controller never stops
-// below 55 °C, and a sweep below 45 °C always restarts it. Only claims use these.
-pub const runs_below = 550
-const restarts_below = 450
+// Below this temperature, even the worst cores that could be woven have this margin. That's 55 °C
+// for 40 mA, and 10 °C less for each 10 mA more.
+pub spec fn cool_limit(margin: Int) -> Int { 950 - 10 * margin }
 
 pub type Minutes = Int where it >= 1
 
 // Why a sweep was made.
 pub type Cause = schedule | drift | closing_dawn
 
-// Why the memory isn't being driven.
-pub type Stop = not_swept | nothing_passes | too_narrow(Middle)
+// Why the memory isn't being driven. A narrow margin comes with the allowance that it was judged
+// by.
+pub type Stop = not_swept | nothing_passes | too_narrow(Middle, Allowance)
 
 pub type State = driving(Middle) | stopped(Stop)
 
 // The margin that a sweep in this minute has to find for the memory to be driven.
-pub fn margin_needed(state: State, minute: Size) -> Int {
+pub fn margin_needed(state: State, minute: Size, allowance: Allowance) -> Int {
   match state {
     :driving(_) | :stopped(:not_swept) => allowance
-    :stopped(_) => if minute == day_minutes { allowance } else { restart_margin }
+    :stopped(_) => if minute == day_minutes { allowance } else { restart_margin(allowance) }
   }
 }
 
 // Other claims rely on that function, so this ties it to the numbers that README.md gives.
-claim every state: State, minute: Size {
-  is_restart = state is :stopped(:nothing_passes | :too_narrow(_))
-  margin_needed(state, minute) == if is_restart and minute != 1440 { 50 } else { 40 }
+claim every state: State, minute: Size, allowance: Allowance {
+  is_restart = state is :stopped(:nothing_passes | :too_narrow(_, _))
+  margin_needed(state, minute, allowance)
+    == allowance + if is_restart and minute != 1440 { 10 } else { 0 }
 }
 
 pub data Sweep { cause: Cause, shmoo: Shmoo, before: State, after: State }
@@ -54,14 +56,20 @@ pub spec fn has_margin(cores: Plane, temperature: Temperature, drive: Drive, spa
 }
 
 // Whether a setting has the whole allowance for these cores, with all of its square on the plot.
-spec fn is_safe(setting: Setting, cores: Plane, temperature: Temperature) -> Bool {
-  4 <= setting.row < levels - 4
-    and 4 <= setting.column < levels - 4
+spec fn is_safe(
+  setting: Setting,
+  cores: Plane,
+  temperature: Temperature,
+  allowance: Allowance,
+) -> Bool {
+  reach = allowance / level_milliamps
+  reach <= setting.row < levels - reach
+    and reach <= setting.column < levels - reach
     and has_margin(cores, temperature, setting.drive(), allowance)
 }
 
-pub spec fn has_allowance(cores: Plane, temperature: Temperature) -> Bool {
-  any setting: Setting { is_safe(setting, cores, temperature) }
+pub spec fn has_allowance(cores: Plane, temperature: Temperature, allowance: Allowance) -> Bool {
+  any setting: Setting { is_safe(setting, cores, temperature, allowance) }
 }
 
 pub type Controller {
@@ -70,6 +78,7 @@ pub type Controller {
   pub readonly state: State,
   pub readonly swept_at: Temperature,
   pub readonly period: Minutes,
+  pub readonly allowance: Allowance,
 }
   claim stands_for(@patch, @store)
 
@@ -79,20 +88,34 @@ pub type Controller {
   // It only drives with currents that had the whole allowance then, and the margin that it reports
   // was really there.
   claim if @state is :driving(middle) {
-    middle.margin() >= allowance
+    middle.margin() >= @allowance
       and has_margin(@store, @swept_at, middle.setting.drive(), middle.margin())
   }
 
   // It never stays stopped after a sweep in a cool attic.
-  claim if @state is :stopped(:nothing_passes | :too_narrow(_)) { @swept_at >= restarts_below }
+  claim if @state is :stopped(:nothing_passes | :too_narrow(_, _)) {
+    @swept_at >= cool_limit(@allowance + 10)
+  }
 
-pub fn Controller.new(take weave: Weave, period: Minutes) -> Controller {
+pub fn Controller.new(
+  take weave: Weave,
+  period: Minutes,
+  allowance: Allowance = default_allowance,
+) -> Controller {
   proved require stands_for(weave.patch, weave.store)
   claim identical(result.store, old weave.store) and identical(result.patch, old weave.patch)
   claim result.state is :stopped(:not_swept) and result.period == period
+  claim result.allowance == allowance
 
   Weave { store, patch } = take weave
-  Controller { swept_at: store.temperature, store, patch, state: :stopped(:not_swept), period }
+  Controller {
+    swept_at: store.temperature,
+    store,
+    patch,
+    state: :stopped(:not_swept),
+    period,
+    allowance,
+  }
 }
 
 // Brings both planes to this minute's temperature, and sweeps and retunes if that's due.
@@ -100,16 +123,18 @@ pub fn Controller.tick(edit self, minute: Size, temperature: Temperature) -> Swe
   claim @store.bits == old @store.bits and @store.grades == old @store.grades
   claim @store.temperature == temperature and @patch.temperature == temperature
   claim @swept_at == if result is none { old @swept_at } else { temperature }
-  claim @period == old @period and @patch.grades == old @patch.grades
+  claim @period == old @period
+    and @allowance == old @allowance
+    and @patch.grades == old @patch.grades
 
   // Whether a sweep finds the allowance depends only on the patch's cores and the temperature.
-  claim if result is not none and margin_needed(old @state, minute) == allowance {
-    (@state is :driving(_)) == has_allowance(@patch, temperature)
+  claim if result is not none and margin_needed(old @state, minute, @allowance) == @allowance {
+    (@state is :driving(_)) == has_allowance(@patch, temperature, @allowance)
   }
 
   // It never stops without real heat.
-  claim if result is some(sweep) and temperature < runs_below {
-    sweep.before is :stopped(:nothing_passes | :too_narrow(_)) or sweep.after is :driving(_)
+  claim if result is some(sweep) and temperature < cool_limit(@allowance) {
+    sweep.before is :stopped(:nothing_passes | :too_narrow(_, _)) or sweep.after is :driving(_)
   }
 
   // Only the patch is pulsed, so the memory isn't even disturbed and put back.
@@ -128,7 +153,12 @@ pub fn Controller.tick(edit self, minute: Size, temperature: Temperature) -> Swe
       and sweep.after == @state
       and (sweep.cause is :schedule) == (minute % @period == 0)
       and (sweep.cause is :closing_dawn) == not is_due
-      and is_called_for(@state, sweep.shmoo, margin_needed(old @state, minute))
+      and is_called_for(
+        @state,
+        sweep.shmoo,
+        margin_needed(old @state, minute, @allowance),
+        @allowance,
+      )
       and every setting: Setting {
         sweep.shmoo.passes(setting) == @patch.works_with(setting.drive())
       }
@@ -142,15 +172,16 @@ pub fn Controller.tick(edit self, minute: Size, temperature: Temperature) -> Swe
 
   plot = shmoo.sweep(edit @patch)
   before = @state
-  needed = margin_needed(before, minute)
-  @state = decide(plot, needed)
+  needed = margin_needed(before, minute, @allowance)
+  @state = decide(plot, needed, @allowance)
   @swept_at = temperature
-  proof margin_carries_over(plot, needed, @state, @patch, @store)
-  proof cool_cores_have_margin(plot, @patch)
+  proof margin_carries_over(plot, needed, @allowance, @state, @patch, @store)
+  proof cool_cores_have_margin(plot, @patch, needed / level_milliamps)
   prove every center: Setting {
-    is_clear(plot, center, 4) == is_safe(center, @patch, temperature)
+    is_clear(plot, center, @allowance / level_milliamps)
+      == is_safe(center, @patch, temperature, @allowance)
   } by {
-    plot_shows_allowance(plot, @patch, center)
+    plot_shows_allowance(plot, @patch, center, @allowance)
   }
 
   Sweep { cause, shmoo: plot, before, after: @state }
@@ -158,8 +189,15 @@ pub fn Controller.tick(edit self, minute: Size, temperature: Temperature) -> Swe
 
 // The margin that a plot shows for the patch is one that the store really has. The square's upper
 // corner disturbs no core, and its lower corner still switches them all.
-proof fn margin_carries_over(plot: Shmoo, needed: Int, state: State, patch: Plane, store: Plane) {
-  require stands_for(patch, store), is_called_for(state, plot, needed)
+proof fn margin_carries_over(
+  plot: Shmoo,
+  needed: Int,
+  allowance: Allowance,
+  state: State,
+  patch: Plane,
+  store: Plane,
+) {
+  require stands_for(patch, store), is_called_for(state, plot, needed, allowance)
   require every setting: Setting { plot.passes(setting) == patch.works_with(setting.drive()) }
   claim if state is :driving(middle) {
     has_margin(store, patch.temperature, middle.setting.drive(), middle.margin())
@@ -174,14 +212,16 @@ proof fn margin_carries_over(plot: Shmoo, needed: Int, state: State, patch: Plan
   }
 }
 
-// A setting is safe exactly if the plot passes for four levels around it.
-proof fn plot_shows_allowance(plot: Shmoo, patch: Plane, center: Setting) {
+// A setting is safe exactly if the plot passes for the whole allowance around it.
+proof fn plot_shows_allowance(plot: Shmoo, patch: Plane, center: Setting, allowance: Allowance) {
   require every setting: Setting { plot.passes(setting) == patch.works_with(setting.drive()) }
-  claim is_clear(plot, center, 4) == is_safe(center, patch, patch.temperature)
 
-  if is_clear(plot, center, 4) {
-    upper = Setting { row: center.row + 4, column: center.column + 4 }
-    lower = Setting { row: center.row - 4, column: center.column - 4 }
+  spec reach = allowance / level_milliamps
+  claim is_clear(plot, center, reach) == is_safe(center, patch, patch.temperature, allowance)
+
+  if is_clear(plot, center, reach) {
+    upper = Setting { row: center.row + reach, column: center.column + reach }
+    lower = Setting { row: center.row - reach, column: center.column - reach }
     prove plot.passes(upper) and plot.passes(lower)
     prove patch.works_with(upper.drive()) and patch.works_with(lower.drive())
   }
@@ -196,11 +236,11 @@ spec fn safest_square(temperature: Temperature, reach: Int) -> Setting {
 }
 
 // In a cool attic, that square's lower corner still switches the hardest possible core.
-proof fn cool_cores_have_margin(plot: Shmoo, patch: Plane) {
+proof fn cool_cores_have_margin(plot: Shmoo, patch: Plane, reach: Int) {
+  require 1 <= reach <= 7
   require every setting: Setting { plot.passes(setting) == patch.works_with(setting.drive()) }
-  claim if patch.temperature < runs_below { is_clear(plot, safest_square(patch.temperature, 4), 4) }
-  claim if patch.temperature < restarts_below {
-    is_clear(plot, safest_square(patch.temperature, 5), 5)
+  claim if patch.temperature < cool_limit(reach * level_milliamps) {
+    is_clear(plot, safest_square(patch.temperature, reach), reach)
   }
 }
 
@@ -218,28 +258,34 @@ spec fn is_widest(plot: Shmoo, middle: Middle) -> Bool {
 }
 
 // Whether a state, and the reason that it gives, is the right one for a plot.
-pub spec fn is_called_for(state: State, plot: Shmoo, needed: Int) -> Bool {
+pub spec fn is_called_for(state: State, plot: Shmoo, needed: Int, allowance: Allowance) -> Bool {
   match state {
     :driving(middle) => is_widest(plot, middle) and middle.margin() >= needed
-    :stopped(:too_narrow(middle)) => is_widest(plot, middle) and middle.margin() < needed
+    :stopped(:too_narrow(middle, named)) =>
+      is_widest(plot, middle) and middle.margin() < needed and named == allowance
     :stopped(:nothing_passes) => every setting: Setting { not plot.passes(setting) }
     :stopped(:not_swept) => false
   }
 }
 
-pub fn decide(plot: Shmoo, needed: Int) -> State {
-  claim is_called_for(result, plot, needed)
+pub fn decide(plot: Shmoo, needed: Int, allowance: Allowance) -> State {
+  claim is_called_for(result, plot, needed, allowance)
 
   middle = find_middle(plot) else return :stopped(:nothing_passes)
-  if middle.margin() >= needed { :driving(middle) } else { :stopped(:too_narrow(middle)) }
+  if middle.margin() >= needed {
+    :driving(middle)
+  } else {
+    :stopped(:too_narrow(middle, allowance))
+  }
 }
 
-// Whether these are the currents that the last sweep chose, and 20 mA, half of the allowance, is
-// still left around them, whatever the weather has done since.
-spec fn is_tuned_to(state: State, cores: Plane, drive: Drive) -> Bool {
+// Whether these are the currents that the last sweep chose, with the whole allowance. Whatever the
+// weather has done since, they still work, and no more than 20 mA of the allowance is gone.
+spec fn is_tuned_to(state: State, cores: Plane, drive: Drive, allowance: Allowance) -> Bool {
   state is :driving(middle)
     and drive == middle.setting.drive()
-    and has_margin(cores, cores.temperature, drive, 20)
+    and middle.margin() >= allowance
+    and has_margin(cores, cores.temperature, drive, max(allowance - 20, 0))
 }
 
 pub fn Controller.read(edit self, address: Size, size: Size) -> List<u8> fails Stop {
@@ -251,7 +297,10 @@ pub fn Controller.read(edit self, address: Size, size: Size) -> List<u8> fails S
 
   // The answer comes from pulsing the cores, with the chosen currents and no others.
   claim if succeeds { last memory.read returned result }
-  claim before memory.read(cores, _, _, drive) { is_tuned_to(old @state, cores, drive) }
+  claim before memory.read(cores, _, _, drive) {
+    is_tuned_to(old @state, cores, drive, old @allowance)
+  }
+
   claim never uses Plane.pulse except [memory.read]
 
   // They're the memory's own cores, as warm as they are now, and nothing is put back afterwards.
@@ -268,7 +317,10 @@ pub fn Controller.write(edit self, address: Size, bytes: [u8]) fails Stop {
   claim if @state is :stopped(reason) { fails reason } else { succeeds }
   claim if succeeds { holds(@store.bits, address, bytes) } else { @store.bits == old @store.bits }
   claim if old @state is :stopped(_) { Plane.pulse never called }
-  claim before memory.write(cores, _, _, drive) { is_tuned_to(old @state, cores, drive) }
+  claim before memory.write(cores, _, _, drive) {
+    is_tuned_to(old @state, cores, drive, old @allowance)
+  }
+
   claim never uses Plane.pulse except [memory.write]
   claim before memory.write(cores, _, _, _) { identical(cores, old @store) }
   claim every memory.write(left, _, _, _) returned _ { identical(left, @store) }
@@ -278,7 +330,7 @@ pub fn Controller.write(edit self, address: Size, bytes: [u8]) fails Stop {
 }
 
 fn Controller.drive(self) -> Drive fails Stop {
-  claim if succeeds { is_tuned_to(@state, @store, result) }
+  claim if succeeds { is_tuned_to(@state, @store, result, @allowance) }
 
   match @state {
     :driving(middle) => middle.setting.drive()

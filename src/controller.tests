@@ -39,7 +39,7 @@ test "the currents fall as the attic warms" {
 test "it stops in the heat, says why, and starts again with the poem intact" {
   var controller = loaded()
   _ = controller.tick(1, 650)
-  expect controller.read(0, 1) fails :too_narrow(Middle { reach: 3, .. })
+  expect controller.read(0, 1) fails :too_narrow(Middle { reach: 3, .. }, 40)
   _ = controller.tick(2, 1000)
   expect controller.write(0, "x") fails :nothing_passes
   _ = controller.tick(3, 300)
@@ -53,26 +53,51 @@ fn square_of_passes(side: Int) -> Shmoo {
 }
 
 test "a margin of exactly the allowance is enough, and the next one down isn't" {
-  expect decide(square_of_passes(9), allowance) is :driving(Middle { reach: 4, .. })
-  expect decide(square_of_passes(8), allowance) is :stopped(:too_narrow(Middle { reach: 3, .. }))
+  allowance = each(Allowance(10), 20, 30, 40, 50, 60)
+  side = 2 * allowance / 10 + 1
+  expect decide(square_of_passes(side), allowance, allowance) is :driving(middle)
+    and middle.margin() == allowance
+  expect decide(square_of_passes(side - 1), allowance, allowance)
+      is :stopped(:too_narrow(narrow, named))
+    and narrow.margin() == allowance - 10
+    and named == allowance
 }
 
 test "after a stop, the allowance alone isn't enough to start again" {
   var controller = loaded()
   expect controller.tick(30, 555)?.after is some(:driving(Middle { reach: 4, .. }))
-  expect controller.tick(60, 560)?.after is some(:stopped(:too_narrow(Middle { reach: 3, .. })))
-  expect controller.tick(90, 570)?.after is some(:stopped(:too_narrow(Middle { reach: 4, .. })))
+  expect controller.tick(60, 560)?.after is some(:stopped(:too_narrow(Middle { reach: 3, .. }, 40)))
+  expect controller.tick(90, 570)?.after is some(:stopped(:too_narrow(Middle { reach: 4, .. }, 40)))
   expect controller.tick(120, 480)?.after is some(:driving(Middle { reach: 5, .. }))
 }
 
-test "the worst cores stop it at 55 °C, and it restarts just below 45 °C" {
+fn worst_weave() -> Weave {
   var grades = List.filled(shmoo.patch_cores, plane.Grade(430))
   grades[0] = 370
-  var controller = Controller(Weave { store: Plane(grades), patch: Plane(grades) }, 1)
+  Weave { store: Plane(grades), patch: Plane(grades) }
+}
+
+test "the worst cores stop it at 55 °C, and it restarts just below 45 °C" {
+  var controller = Controller(worst_weave(), 1)
   expect controller.tick(0, 549)?.after is some(:driving(_))
   expect controller.tick(1, 550)?.after is some(:stopped(_))
   expect controller.tick(2, 450)?.after is some(:stopped(_))
   expect controller.tick(3, 449)?.after is some(:driving(_))
+}
+
+test "each 10 mA of allowance moves both of those by 10 °C" {
+  (allowance, hot) =
+    each((Allowance(10), Temperature(850)), (20, 750), (30, 650), (50, 450), (60, 350))
+  var controller = Controller(worst_weave(), 1, allowance)
+  expect controller.tick(0, hot - 1)?.after is some(:driving(_))
+  expect controller.tick(1, hot)?.after is some(:stopped(_))
+  expect controller.tick(2, hot - 100)?.after is some(:stopped(_))
+  expect controller.tick(3, hot - 101)?.after is some(:driving(_))
+
+  // The closing dawn asks for no more than the first did.
+  expect controller.tick(4, hot)?.after is some(:stopped(_))
+  expect controller.tick(1439, hot - 1)?.after is some(:stopped(_))
+  expect controller.tick(1440, hot - 1)?.after is some(:driving(_))
 }
 
 test "a stopped controller makes a last sweep at the closing dawn, unless one is due anyway" {
@@ -94,7 +119,8 @@ test "a controller that's driving makes no last sweep" {
 test "the allowance restarts it at the closing dawn, and not a minute before" {
   var controller = Controller(loom.weave(1, 0), each(1, 1439))
   expect controller.tick(0, 650)?.after is some(:stopped(_))
-  expect controller.tick(1439, 570)?.after is some(:stopped(:too_narrow(Middle { reach: 4, .. })))
+  expect controller.tick(1439, 570)?.after
+    is some(:stopped(:too_narrow(Middle { reach: 4, .. }, 40)))
   expect controller.tick(1440, 570)?.after is some(:driving(Middle { reach: 4, .. }))
 }
 
@@ -102,7 +128,7 @@ test "with less than the allowance, it stays stopped even at the closing dawn" {
   var controller = loaded()
   _ = controller.tick(1, 1000)
   _ = controller.tick(1440, 650)
-  expect controller.read(0, 1) fails :too_narrow(Middle { reach: 3, .. })
+  expect controller.read(0, 1) fails :too_narrow(Middle { reach: 3, .. }, 40)
 }
 
 type Address = Int where 0 <= it < line.size

@@ -1,6 +1,6 @@
 // Runs a day in the attic. The poem is stored at dawn, and read back every minute, after any
 // requests.
-import ./controller { Controller, Stop, has_allowance, has_margin, runs_below }
+import ./controller { Allowance, Controller, Stop, cool_limit, has_allowance, has_margin }
 import ./loom { Weave, stands_for }
 import ./memory { holds }
 import ./plane { Drive, Plane, Temperature }
@@ -70,8 +70,10 @@ pub fn run(
 
   // It can't keep the poem safe just by refusing. Only real heat keeps the poem from being stored,
   // or from being read each minute.
-  claim if weather.dawn < runs_below { result.ending is not :never_stored(_) }
-  claim if weather.peak < runs_below { result.ending is :intact(_) and result.skipped == 0 }
+  claim if weather.dawn < cool_limit(tender.allowance) { result.ending is not :never_stored(_) }
+  claim if weather.peak < cool_limit(tender.allowance) {
+    result.ending is :intact(_) and result.skipped == 0
+  }
 
   // A poem that was stored comes back at the closing dawn, whatever the afternoon and the schedule.
   claim result.ending is :never_stored(_) | :intact(_)
@@ -89,7 +91,7 @@ pub fn run(
   claim never uses Controller.read except [read_whole, queue.carry_out]
   claim never uses Plane.pulse except [Controller.tick, Controller.read, Controller.write]
   claim never uses memory.write except [Controller.write]
-  claim tender.store.grades == old tender.store.grades
+  claim tender.store.grades == old tender.store.grades and tender.allowance == old tender.allowance
 
   // What's reported is what the cores gave.
   claim if result.ending is :intact(reading) { last read_whole returned reading }
@@ -136,12 +138,12 @@ pub fn run(
     invariant minute > 0 or tender.state is :stopped(:not_swept)
     invariant minute == 0 or tender.state is not :stopped(:not_swept)
     invariant minute == 0 or tender.store.temperature == weather.at(minute - 1)
-    invariant if weather.peak < runs_below {
+    invariant if weather.peak < cool_limit(tender.allowance) {
       outcome.skipped == 0 and (minute == 0 or tender.state is :driving(_))
     }
 
     // The closing dawn has the first one's temperature, so a sweep then finds the allowance again.
-    invariant minute == 0 or has_allowance(tender.patch, weather.dawn)
+    invariant minute == 0 or has_allowance(tender.patch, weather.dawn, tender.allowance)
     invariant if minute > day_minutes {
       pending.progress.done == requests.size
         and outcome.ending is :intact(reading)
@@ -230,6 +232,7 @@ pub fn run_untended(
   poem: [u8],
   requests: [Request],
   take weave: Weave,
+  allowance: Allowance,
   weather: Weather,
   on_event: fn(Minute, Temperature, Event),
 ) -> Outcome {
@@ -238,7 +241,7 @@ pub fn run_untended(
   proved require in_order(requests) and all_fit(requests, poem, weave.store.bits.size / 8)
 
   // Here too the poem is stored on any cool morning, just once, and before any request or reading.
-  claim if weather.dawn < runs_below { result.ending is not :never_stored(_) }
+  claim if weather.dawn < cool_limit(allowance) { result.ending is not :never_stored(_) }
   claim before store_untended { memory.write never called and memory.read never called }
   claim before Queue.serve_untended { store_untended(_, poem, _) returned _ }
   claim never uses memory.write except [store_untended, queue.carry_out_untended]
@@ -289,16 +292,17 @@ pub fn run_untended(
   }
 
   // No wrong reading is passed over, and only real heat causes one. The allowance alone covers
-  // 10 °C of warming.
+  // 1 °C of warming for each 4 mA.
   claim before Queue.serve_untended {
     read_untended never called
       or (last read_untended returned reading
         and reading == revised(poem, requests, queue.carry_out_untended.calls.size))
   }
 
-  claim if weather.peak - weather.dawn <= 100 { result.ending is not :damaged(_, _) }
+  spec is_mild = 4 * (weather.peak - weather.dawn) <= 10 * allowance
+  claim if is_mild { result.ending is not :damaged(_, _) }
 
-  var tender = Controller(weave, day_minutes)
+  var tender = Controller(weave, day_minutes, allowance)
   sweep = tender.tick(0, weather.at(0)) else panic("a sweep is always due at dawn")
   on_event(0, weather.at(0), :swept(sweep))
   drive = match sweep.after {
@@ -325,14 +329,14 @@ pub fn run_untended(
         and last read_untended returned reading
     }
 
-    invariant has_margin(store, weather.dawn, drive, 40)
-    invariant if weather.peak - weather.dawn <= 100 {
+    invariant has_margin(store, weather.dawn, drive, allowance)
+    invariant if is_mild {
       holds(store.bits, 0, pending.poem) and outcome.ending is not :damaged(_, _)
     }
 
     temperature = weather.at(minute)
     store.set_temperature(temperature)
-    prove if weather.peak - weather.dawn <= 100 { store.works_with(drive) }
+    prove if is_mild { store.works_with(drive) }
     pending.serve_untended(edit store, drive, minute, event => on_event(minute, temperature, event))
     outcome.requests = pending.progress
     outcome.record(minute, read_untended(edit store, pending.poem.size, drive), pending.poem)

@@ -3,7 +3,7 @@ must not panic
 
 import cli
 import io
-import ./controller { Controller, Minutes, Sweep }
+import ./controller { Controller, Minutes, Sweep, default_allowance }
 import ./day
 import ./loom
 import ./plane { Plane, Temperature }
@@ -91,7 +91,7 @@ fn main() -> u8 {
     } and is_asked_for(poem, asked, tender.store, weather)
   }
 
-  claim before day.run_untended(poem, asked, weave, weather, _) {
+  claim before day.run_untended(poem, asked, weave, _, weather, _) {
     any cli.read<Options> returned options { options.untended }
       and is_asked_for(poem, asked, weave.store, weather)
   }
@@ -128,9 +128,16 @@ fn main() -> u8 {
 
   var is_after_blank_line = true
   outcome = if options.untended {
-    day.run_untended(poem, asked, weave, weather, (minute, temperature, event) => {
-      is_after_blank_line = print_event(minute, temperature, event, options.brief)
-    })
+    day.run_untended(
+      poem,
+      asked,
+      weave,
+      default_allowance,
+      weather,
+      (minute, temperature, event) => {
+        is_after_blank_line = print_event(minute, temperature, event, options.brief)
+      },
+    )
   } else {
     var tender = Controller(weave, options.period)
     day.run(poem, asked, edit tender, weather, (minute, temperature, event) => {

@@ -1,6 +1,6 @@
 // Words the day's events, and draws the shmoo plots.
 import printf
-import ./controller { State, Stop, Sweep, allowance, restart_margin }
+import ./controller { State, Stop, Sweep, restart_margin }
 import ./day { Outcome }
 import ./loom { Weave }
 import ./plane { Temperature }
@@ -69,7 +69,7 @@ fn escaped(bytes: [u8]) -> Text {
 }
 
 fn sweep_text(sweep: Sweep) -> Text {
-  was_stopped = sweep.before is :stopped(:nothing_passes | :too_narrow(_))
+  was_stopped = sweep.before is :stopped(:nothing_passes | :too_narrow(_, _))
   verdict = match sweep.after {
     :driving(middle) if was_stopped => "RESTARTED at {tuning_text(middle)}"
     :driving(middle) if sweep.before is :driving(last) and last.setting != middle.setting => {
@@ -98,11 +98,11 @@ fn stop_text(reason: Stop) -> Text {
   match reason {
     :not_swept => "the test patch hasn't been swept"
     :nothing_passes => "no pair of currents works on the test patch"
-    :too_narrow(middle) if middle.margin() < allowance => {
+    :too_narrow(middle, allowance) if middle.margin() < allowance => {
       "margin {middle.margin()} mA is under the {allowance} mA safety allowance"
     }
-    :too_narrow(middle) =>
-      "margin {middle.margin()} mA is under the {restart_margin} mA needed to restart"
+    :too_narrow(middle, allowance) =>
+      "margin {middle.margin()} mA is under the {restart_margin(allowance)} mA needed to restart"
   }
 }
 
@@ -144,7 +144,7 @@ fn mark(sweep: Sweep, point: Setting) -> Char {
 
 fn middle_of(state: State) -> Middle? {
   match state {
-    :driving(middle) | :stopped(:too_narrow(middle)) => middle
+    :driving(middle) | :stopped(:too_narrow(middle, _)) => middle
     :stopped(:not_swept | :nothing_passes) => none
   }
 }

@@ -28,6 +28,14 @@ test "each change of state has its own words" {
   ]
 }
 
+test "a reason gives the numbers that apply to its allowance" {
+  setting = Setting { row: 8, column: 8 }
+  expect stop_text(:too_narrow(Middle { setting, reach: 2 }, 30))
+    == "margin 20 mA is under the 30 mA safety allowance"
+  expect stop_text(:too_narrow(Middle { setting, reach: 3 }, 30))
+    == "margin 30 mA is under the 40 mA needed to restart"
+}
+
 test "a last sweep that finds less than the allowance says why, and so does the closing text" {
   var tender = Controller(loom.weave(1, 0), 500)
   _ = tender.tick(0, 650)
