@@ -18,6 +18,13 @@ pub fn restart_margin(allowance: Allowance) -> Int { allowance + level_milliamps
 // A change of 5 °C since the last sweep moves the thresholds by 20 mA.
 const max_drift = 50
 
+// That much warming would use up a margin of 10 mA twice over, so then the sweep comes sooner.
+// Cooling needs no such care, since it only troubles the sum of the currents, which has twice the
+// margin.
+fn max_warming(state: State) -> Int {
+  if state is :driving(middle) and middle.margin() < 20 { max_drift / 2 } else { max_drift }
+}
+
 // Below this temperature, even the worst cores that could be woven have this margin. That's 55 °C
 // for 40 mA, and 10 °C less for each 10 mA more.
 pub spec fn cool_limit(margin: Int) -> Int { 950 - 10 * margin }
@@ -83,7 +90,7 @@ pub type Controller {
   claim stands_for(@patch, @store)
 
   // The temperature is always close to what it was at the last sweep.
-  claim (@store.temperature - @swept_at).abs() < max_drift
+  claim -max_drift < @store.temperature - @swept_at < max_warming(@state)
 
   // It only drives with currents that had the whole allowance then, and the margin that it reports
   // was really there.
@@ -146,7 +153,9 @@ pub fn Controller.tick(edit self, minute: Size, temperature: Temperature) -> Swe
   claim never uses threshold except [Plane.pulse]
 
   // It sweeps when one is due, and at the closing dawn if it's stopped.
-  spec is_due = minute % (old @period) == 0 or (temperature - old @swept_at).abs() >= 50
+  spec warming = temperature - old @swept_at
+  spec is_thin = old @state is :driving(middle) and middle.margin() == 10
+  spec is_due = minute % (old @period) == 0 or warming.abs() >= 50 or (is_thin and warming >= 25)
   claim (result is not none) == (is_due or (minute == 1440 and old @state is :stopped(_)))
   claim if result is some(sweep) {
     sweep.before == old @state
@@ -168,7 +177,7 @@ pub fn Controller.tick(edit self, minute: Size, temperature: Temperature) -> Swe
 
   @store.set_temperature(temperature)
   @patch.set_temperature(temperature)
-  cause = try sweep_cause(@state, minute, @period, (temperature - @swept_at).abs())
+  cause = try sweep_cause(@state, minute, @period, temperature - @swept_at)
 
   plot = shmoo.sweep(edit @patch)
   before = @state
@@ -244,9 +253,9 @@ proof fn cool_cores_have_margin(plot: Shmoo, patch: Plane, reach: Int) {
   }
 }
 
-fn sweep_cause(state: State, minute: Size, period: Minutes, drift: Int) -> Cause? {
+fn sweep_cause(state: State, minute: Size, period: Minutes, warming: Int) -> Cause? {
   if minute % period == 0 { return :schedule }
-  if drift >= max_drift { return :drift }
+  if warming >= max_warming(state) or warming <= -max_drift { return :drift }
   if minute == day_minutes and state is :stopped(_) { return :closing_dawn }
   none
 }

@@ -1,8 +1,8 @@
 const line = "dust in a bar of light"
 
 // A controller that has stored the line at 20 °C, and sweeps every half hour.
-fn loaded() -> Controller {
-  var controller = Controller(loom.weave(1, line.size), 30)
+fn loaded(allowance: Allowance = 40) -> Controller {
+  var controller = Controller(loom.weave(1, line.size), 30, allowance)
   _ = controller.tick(0, 200)
   controller.write(0, line)
   controller
@@ -26,6 +26,26 @@ test "it sweeps on schedule, and early once the temperature has moved 5 °C eith
   expect controller.tick(4, 200)?.cause == :drift
   expect controller.tick(29, 200) is none
   expect controller.tick(30, 200)?.cause == :schedule
+}
+
+test "with a margin of 10 mA, it also sweeps once the attic has warmed by 2.5 °C" {
+  var controller = Controller(loom.weave(1, 0), 30, 10)
+  expect controller.tick(0, 820)?.after is some(:driving(Middle { reach: 1, .. }))
+  expect controller.tick(1, 844) is none
+  expect controller.tick(2, 771) is none
+  expect controller.tick(3, 845)?.cause == :drift
+}
+
+test "with any more, or during a stop, it takes 5 °C whatever the allowance" {
+  (allowance, start, reach) =
+    each((Allowance(10), Temperature(740), 2), (20, 740, 2), (20, 820, 1), (10, 890, 0))
+
+  var controller = Controller(loom.weave(1, 0), 30, allowance)
+  expect controller.tick(0, start)?.after
+      is some(:driving(middle) | :stopped(:too_narrow(middle, _)))
+    and middle.reach == reach
+  expect controller.tick(1, start + 49) is none
+  expect controller.tick(2, start + 50)?.cause == :drift
 }
 
 test "the currents fall as the attic warms" {
@@ -134,8 +154,8 @@ test "with less than the allowance, it stays stopped even at the closing dawn" {
 type Address = Int where 0 <= it < line.size
 type Step = jump(Temperature) | creep(i8) | put(Address, u8)
 
-test "no weather and no write loses a byte" (steps: [Step; 12]) {
-  var controller = loaded(), model = copy line.bytes
+test "no weather and no write loses a byte" (steps: [Step; 12], allowance: Allowance) {
+  var controller = loaded(allowance), model = copy line.bytes
   for index, step in steps {
     match step {
       :jump(temperature) => _ = controller.tick(index + 1, temperature)

@@ -27,6 +27,14 @@ test "the thermometer alone is enough to save the poem" {
   expect run_day(0, 1000, Int.max_value(), seed: each(1, 2)).ending == :intact(copy verse.bytes)
 }
 
+test "it still is with the least allowance, whose margin wouldn't last for 5 °C" {
+  poem = List.filled(512, u8(0b0101_0101))
+  seed = each(1, 2)
+  var tender = Controller(loom.weave(seed, poem.size), Int.max_value(), 10)
+  outcome = run(poem, [], edit tender, Weather(seed, 700, 1000), (_, _, _) => {})
+  expect outcome.ending is :intact(reading) and reading == poem
+}
+
 test "a poem isn't stored if the dawn is already too hot" {
   expect run_day(700, 800, 30)
     is Outcome { ending: :never_stored(:too_narrow(_, _)), sweeps: 1, .. }
