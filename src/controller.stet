@@ -7,7 +7,7 @@ import ./tuning { Middle, find_middle, is_clear }
 import ./weather { day_minutes }
 
 // The safety allowance, in milliamps: the least margin with which the memory is driven.
-pub type Allowance = Int where 10 <= it <= 60 and it % 10 == 0
+pub type Allowance = Int where 10 <= it <= 60 and it % 10 == 0, "must be 10, 20, 30, 40, 50 or 60"
 pub const default_allowance = 40
 
 // After a stop it takes one level more. The plot's margin wavers by a level as the thresholds slide

@@ -3,7 +3,7 @@ must not panic
 
 import cli
 import io
-import ./controller { Controller, Minutes, Sweep, default_allowance }
+import ./controller { Allowance, Controller, Minutes, Sweep, default_allowance }
 import ./day
 import ./loom
 import ./plane { Plane, Temperature }
@@ -26,6 +26,9 @@ data Options {
   brief: Bool,           // print a line for each sweep, without its plot
   untended: Bool,        // keep the dawn's currents all day, and see what becomes of the poem
   requests: cli.File?,   // a file of reads and writes, with lines such as: 14:10 write 4 "ring"
+
+  // the least margin to drive with: 10, 20, 30, 40, 50 or 60
+  allowance: Allowance = default_allowance,
 } where dawn <= peak, "--dawn is above --peak"
 
 Options is cli.Cli {
@@ -34,7 +37,8 @@ Options is cli.Cli {
   peak as "--peak DEGREES",
   period as "--every MINUTES",
   brief as "-b --brief",
-  requests as "--requests FILE"
+  requests as "--requests FILE",
+  allowance as "--allowance MA"
 }
 
 table exit_code(ending: day.Ending) -> u8 {
@@ -87,12 +91,14 @@ fn main() -> u8 {
 
   claim before day.run(poem, asked, tender, weather, _) {
     any cli.read<Options> returned options {
-      not options.untended and tender.period == options.period
+      not options.untended
+        and tender.period == options.period
+        and tender.allowance == options.allowance
     } and is_asked_for(poem, asked, tender.store, weather)
   }
 
-  claim before day.run_untended(poem, asked, weave, _, weather, _) {
-    any cli.read<Options> returned options { options.untended }
+  claim before day.run_untended(poem, asked, weave, allowance, weather, _) {
+    any cli.read<Options> returned options { options.untended and allowance == options.allowance }
       and is_asked_for(poem, asked, weave.store, weather)
   }
 
@@ -132,14 +138,14 @@ fn main() -> u8 {
       poem,
       asked,
       weave,
-      default_allowance,
+      options.allowance,
       weather,
       (minute, temperature, event) => {
         is_after_blank_line = print_event(minute, temperature, event, options.brief)
       },
     )
   } else {
-    var tender = Controller(weave, options.period)
+    var tender = Controller(weave, options.period, options.allowance)
     day.run(poem, asked, edit tender, weather, (minute, temperature, event) => {
       is_after_blank_line = print_event(minute, temperature, event, options.brief)
     })
