@@ -710,6 +710,7 @@ fn expect_plain_day(arguments: Str, settings: Settings, errands: [Errand] = []) 
 
 fn arguments_for(settings: Settings) -> Text {
   "--seed {settings.seed} --dawn {settings.dawn} --peak {settings.peak} --every {settings.period}"
+    + " --allowance {settings.allowance}"
     + if settings.is_brief { " --brief" } else { "" }
 }
 
@@ -734,12 +735,25 @@ test "so do the extreme days" with scenarios {
   expect_plain_day(arguments_for(settings), settings)
 }
 
+test "so does each allowance, on a day that stops it" with scenarios {
+  allowance = each(10, 20, 30, 50, 60)
+  dawn = 90 - allowance
+  settings = Settings { seed: 1, dawn, peak: 100, period: 721, is_brief: false, allowance }
+  expect_plain_day(arguments_for(settings), settings)
+}
+
 // Sweeps are slow in a test, so test/run.sh has the day with one each minute.
 type LongPeriod = Int where 120 <= it <= 1500
 
-test "so does any day" (seed: Int, a: Celsius, b: Celsius, period: LongPeriod, is_brief: Bool)
-    with scenarios {
-  settings = Settings { seed, dawn: min(a, b), peak: max(a, b), period, is_brief }
+test "so does any day" (
+  seed: Int,
+  a: Celsius,
+  b: Celsius,
+  period: LongPeriod,
+  is_brief: Bool,
+  allowance: Allowance,
+) with scenarios {
+  settings = Settings { seed, dawn: min(a, b), peak: max(a, b), period, is_brief, allowance }
   expect_plain_day(arguments_for(settings), settings)
 }
 
@@ -781,9 +795,10 @@ test "and any day with requests" (
   b: Celsius,
   period: LongPeriod,
   is_brief: Bool,
+  allowance: Allowance,
   wishes: List<Wish>,
 ) with scenarios {
-  settings = Settings { seed, dawn: min(a, b), peak: max(a, b), period, is_brief }
+  settings = Settings { seed, dawn: min(a, b), peak: max(a, b), period, is_brief, allowance }
   expect_plain_day(arguments_for(settings), settings, errands_for(wishes))
 }
 

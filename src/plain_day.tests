@@ -5,7 +5,15 @@
 import ./loom
 import ./weather { Weather }
 
-pub data Settings { seed: Int, dawn: Int, peak: Int, period: Int, is_brief: Bool }
+pub data Settings {
+  seed: Int,
+  dawn: Int,
+  peak: Int,
+  period: Int,
+  is_brief: Bool,
+  allowance: Int = 40,
+}
+
 pub data Printout { exit_code: Int, lines: List<Text> }
 
 // A read of `size` bytes, or a write of that many copies of a letter. `minute` counts from 06:00.
@@ -70,9 +78,14 @@ fn Region.draw(self, middle: Square?, is_driving: Bool) -> List<Text> {
   lines
 }
 
-fn why_stopped(middle: Square?) -> Text {
+fn why_stopped(middle: Square?, allowance: Int) -> Text {
   square = middle else return "no pair of currents works on the test patch"
-  limit = if square.margin < 40 { "40 mA safety allowance" } else { "50 mA needed to restart" }
+  limit = if square.margin < allowance {
+    "{allowance} mA safety allowance"
+  } else {
+    "{allowance + 10} mA needed to restart"
+  }
+
   "margin {square.margin} mA is under the {limit}"
 }
 
@@ -120,14 +133,15 @@ pub fn expected(poem: Str, settings: Settings, errands: [Errand]) -> Printout {
   for minute in 0..=1440 {
     tenths: Int = weather.at(minute)
     is_due = minute % settings.period == 0
-    has_drifted = (tenths - swept_at).abs() >= 50
+    has_drifted =
+      (tenths - swept_at).abs() >= 50 or (chosen?.margin == 10 and tenths - swept_at >= 25)
     if is_due or has_drifted or (minute == 1440 and chosen is none) {
       fall = (4 * (tenths - 200)).floor_div(10)
       region = Region { softest: grades[0] - fall, hardest: grades[255] - fall }
       middle = region.middle()
       was_stopped = minute > 0 and chosen is none
       var verdict = ""
-      needed = if was_stopped and minute < 1440 { 50 } else { 40 }
+      needed = settings.allowance + if was_stopped and minute < 1440 { 10 } else { 0 }
       if middle is some(square) and square.margin >= needed {
         has_moved = chosen is some(last) and (last.row, last.column) != (square.row, square.column)
         verb = if was_stopped {
@@ -141,7 +155,7 @@ pub fn expected(poem: Str, settings: Settings, errands: [Errand]) -> Printout {
         verdict = "{verb} row {square.row} mA, column {square.column} mA, margin {square.margin} mA"
         chosen = square
       } else {
-        reason = why_stopped(middle)
+        reason = why_stopped(middle, settings.allowance)
         verdict = if was_stopped { "still stopped: {reason}" } else { "STOPPED: {reason}" }
         chosen = none
       }

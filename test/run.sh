@@ -35,6 +35,11 @@ timeout 120 "$PROGRAM" poem --brief > out
 expect_count 1 'A poem of 100,002 bytes, '
 tail -n 18518 out | sed 's/^    //' | cmp - poem
 
+# It survives the least allowance too, with only the thermometer to bring a sweep.
+timeout 120 "$PROGRAM" poem --brief --allowance 10 --dawn 70 --peak 100 --every 5000 > out
+expect_count 1 'STOPPED: margin 0 mA is under the 10 mA safety allowance'
+tail -n 18518 out | sed 's/^    //' | cmp - poem
+
 # Without retuning, the heat spoils the poem, and the exit code says so.
 code=0
 timeout 20 "$PROGRAM" --untended > out || code=$?
@@ -74,7 +79,13 @@ expect_count 2160 ' (asked at '
 grep -F '  read 512 bytes at 0: ' out | cut -d '"' -f 2 | cmp - written
 [ "$(tail -n 1 out)" = "    $(tail -n 1 written)" ] || { echo "the last write was lost"; exit 1; }
 
-# So does an untended day that's mild enough to reach them all.
+# With an allowance of 30 mA, none of them waits.
+timeout 20 "$PROGRAM" --allowance 30 --requests requests > out
+expect_count 0 STOPPED
+expect_count 1 '10,000 of 10,000 requests carried out, 0 late.'
+grep -F '  read 512 bytes at 0: ' out | cut -d '"' -f 2 | cmp - written
+
+# Nor on an untended day that's mild enough to reach them all.
 timeout 20 "$PROGRAM" --untended --peak 28 --requests requests > out
 expect_count 1 '10,000 of 10,000 requests carried out, 0 late.'
 grep -F '  read 512 bytes at 0: ' out | cut -d '"' -f 2 | cmp - written
