@@ -99,6 +99,11 @@ pub type Controller {
       and has_margin(@store, @swept_at, middle.setting.drive(), middle.margin())
   }
 
+  // A reason names this allowance, and a margin that's really under what a restart needs.
+  claim if @state is :stopped(:too_narrow(middle, named)) {
+    named == @allowance and middle.margin() < @allowance + 10
+  }
+
   // It never stays stopped after a sweep in a cool attic.
   claim if @state is :stopped(:nothing_passes | :too_narrow(_, _)) {
     @swept_at >= cool_limit(@allowance + 10)

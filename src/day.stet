@@ -75,6 +75,10 @@ pub fn run(
     result.ending is :intact(_) and result.skipped == 0
   }
 
+  // The poem is stored exactly if the patch has the allowance at dawn.
+  claim (result.ending is :never_stored(_))
+    == not has_allowance(old tender.patch, weather.dawn, tender.allowance)
+
   // A poem that was stored comes back at the closing dawn, whatever the afternoon and the schedule.
   claim result.ending is :never_stored(_) | :intact(_)
 
@@ -248,7 +252,10 @@ pub fn run_untended(
   claim never uses memory.read except [read_untended, queue.carry_out_untended]
   claim never uses Plane.pulse except [Controller.tick, memory.read, memory.write]
 
-  // On a hotter one, only the dawn's sweep can refuse it, and the day gives that sweep's reason.
+  // On a hotter one, it's refused exactly if the patch lacks the allowance at dawn, and the day
+  // gives that sweep's reason.
+  claim (result.ending is :never_stored(_))
+    == not has_allowance(old weave.patch, weather.dawn, allowance)
   claim before Controller.tick(_, _, temperature) { temperature == weather.dawn }
   claim if result.ending is :never_stored(reason) {
     any Controller.tick returned some(sweep) { sweep.after == :stopped(reason) }
