@@ -13,6 +13,7 @@ evening.
     tmp/attic --brief --untended --seed 2          # never retune, and see the poem spoil
     tmp/attic SPEC.md --peak 45 --every 60         # your own poem, on a milder day
     tmp/attic --brief --requests requests.txt      # read and revise the poem during the day
+    tmp/attic --brief --allowance 30               # accept less margin, and work all afternoon
 
 Some of the lines from `--brief`:
 
@@ -49,6 +50,19 @@ With `--untended` they never wait, whatever harm they do. 10,000 requests on the
 under half a second while the currents work. Once they don't, each pulse flips cores all along its
 wires, so 10,000 untended requests for the whole memory, all in one hot minute, can take 25 seconds.
 
+## The safety allowance
+`--allowance MA` is the least margin with which the memory is driven: 10, 20, 30, 40, 50 or 60 mA,
+and 40 by default. The poem is stored if the dawn's sweep finds that much, and the controller stops
+when a sweep finds less. It restarts with 10 mA more, or with just the allowance at the closing
+dawn. With `--untended`, the allowance decides only whether the poem is stored. The reasons give the
+numbers that apply, so with `--allowance 30` they read:
+
+    margin 20 mA is under the 30 mA safety allowance
+    margin 30 mA is under the 40 mA needed to restart
+
+No allowance puts a tended poem at risk. A margin of 10 mA wouldn't last for the usual 5 °C between
+sweeps, so a controller that's driving with that little also sweeps after 2.5 °C of warming.
+
 ## The model
 - **Cores** are woven in mats of 64 by 64, as many as the poem needs. Each switches at 400 ± 30 mA at
   20 °C, and 4 mA sooner for each degree warmer. Below its threshold, a core doesn't change at all.
@@ -57,16 +71,18 @@ wires, so 10,000 untended requests for the whole memory, all in one hot minute, 
 - **The test patch** has 256 cores on wires of their own, including a match for the memory's softest
   and hardest. The controller learns about cores only by pulsing them.
 - **The middle** is the center of the largest square of passes, and its margin is how far both
-  currents could stray inside that square. The safety allowance is 40 mA, and 50 mA after a stop.
+  currents could stray inside that square.
 - **The weather** climbs from 18 °C at 06:00 to 62 °C at 15:00, with a few clouds, and cools all
   night. The controller also sweeps early if its thermometer has moved 5 °C since the last sweep.
 - **The closing dawn** is as cool as the first. A controller that's stopped then sweeps before that
   minute's reading. If no sweep was due anyway, its line ends with "(last sweep)". Either way,
-  40 mA restarts it. With less it would stay stopped and exit with 3, but no day here ends that way.
+  the allowance restarts it. With less it would stay stopped and exit with 3, but no day here ends
+  that way.
 
 ## What's proved
-These hold for every poem, seed, file of requests and sequence of temperatures that the model
-allows.
+These hold for every poem, seed, allowance, file of requests and sequence of temperatures that the
+model allows. Below the *cool limit*, even the worst cores have the allowance. It's 55 °C for 40 mA,
+and moves 10 °C for each 10 mA, from 85 °C for 10 mA to 35 °C for 60 mA.
 
 **The cores**
 - A threshold falls by 4 mA a degree. A pulse switches exactly the cores whose thresholds it reaches,
@@ -76,16 +92,18 @@ allows.
 - Each bit that's read comes from the sense wire, as its core is cleared.
 
 **The controller**
-- It sweeps exactly when the schedule or 5 °C of drift calls for it, or it's stopped at the closing
-  dawn. Sweeping and retuning pulse only the patch, and change no bit of the memory.
+- It sweeps exactly when the schedule or 5 °C of drift calls for it, or 2.5 °C of warming while it's
+  driving with 10 mA, or it's stopped at the closing dawn. Sweeping and retuning pulse only the
+  patch, and change no bit of the memory.
 - A sweep records a pass exactly where the currents work for every core of the patch.
 - It chooses the center of a largest square of passes, and the memory has at least that margin too.
-  It stops exactly when the margin is under 40 mA, or 50 mA for a restart before the closing dawn,
-  and the reason that it records is true of the sweep.
-- It never stops below 55 °C, and a sweep below 45 °C always restarts it.
+  It stops exactly when the margin is under the allowance, or under 10 mA more for a restart before
+  the closing dawn. The reason that it records is true of the sweep, and names that allowance.
+- It never stops below the cool limit, and a sweep more than 10 °C below that always restarts it.
 - While it's stopped, reads and writes are refused with that reason, and send no pulse. Otherwise
-  they succeed, with the chosen currents, which are at least 20 mA inside the memory's own margin.
-  They pulse the memory's own cores at their present temperature, and the controller undoes nothing.
+  they succeed, with the currents for which the last sweep found the whole allowance. Those are
+  still inside the memory's own margin, having lost at most 20 mA of the allowance. They pulse the
+  memory's own cores at their present temperature, and the controller undoes nothing.
 
 **A tended day**
 - The poem is stored once, before any request or reading. Each minute the cores then take the
@@ -98,19 +116,22 @@ allows.
   applied. Once it's stored, only requests write, and each changes only its addressed cores.
 - A poem that was stored is read back intact at the closing dawn, with all its revisions, however
   hot the afternoon and whatever `--every` is. The cores still hold it afterwards.
-- If the dawn is under 55 °C, the poem is stored. If the peak is too, no reading is skipped.
+- The poem is stored exactly if the patch has the allowance at dawn, so always if the dawn is below
+  the cool limit. If the peak is too, no reading is skipped.
 
 **An untended day**
-- It stores the poem unless the dawn's sweep finds too little margin, so always under 55 °C. It
-  stores it once, and reads the same cores each minute, with the currents that this sweep chose.
+- It stores the poem exactly if the patch has the allowance at dawn, so always below the cool limit.
+  It stores it once, and reads the same cores each minute, with the currents that the sweep chose.
 - Until the day ends, each request is made once, in order, in its own minute and with those
   currents. Nothing else writes, and no harm is undone.
 - It ends as damaged at the first reading that isn't the poem as revised so far, and as intact only
-  if all 1,441 were right. If the peak is at most 10 °C above the dawn, no reading is wrong.
+  if all 1,441 were right. No reading is wrong if the peak is at most 10 °C above the dawn with
+  an allowance of 40 mA, or 2.5 °C for each 10 mA of any other.
 
 **The command**
 - It runs a day unless the command line or one of its files is refused. The seed goes to both the
-  cores and the clouds, and `--dawn`, `--peak`, `--every` and `--untended` choose the day.
+  cores and the clouds, and `--dawn`, `--peak`, `--every`, `--allowance` and `--untended` choose
+  the day.
 - The poem is what was read from the named file, byte for byte, or else the built-in one. If the
   file can't be read, the exit code is 2.
 - The requests are those that were parsed from the named file, in order of time and then of line.
@@ -135,15 +156,16 @@ allows.
 
 ## What's only tested
 All that a tended day prints is compared with a plain version, src/plain_day.tests, for the default
-day, a few extreme ones, and generated ones with sweeps at least two hours apart, with and without
-requests. That covers the plots, the wording, the count of sweeps, the drivers' currents, which of
-several equally wide squares is chosen, the requests' lines, and that unused cores hold 0. The plain
-version takes its cores and weather from the program.
+day, a few extreme ones, and generated ones with any allowance and sweeps at least two hours apart,
+with and without requests. That covers the plots, the wording, the default of 40 mA, the count of
+sweeps, the drivers' currents, which of several equally wide squares is chosen, the requests' lines,
+and that unused cores hold 0. The plain version takes its cores and weather from the program.
 
 Other tests cover how the cores' grades are spread; the weather between dawn and the peak, and back;
 parsing the command line, and exiting with 2 for a bad one; the escapes in a request's text and in
 what a read shows; making the poem safe to print; when an untended poem spoils on a hotter day, and
-how that's printed; the stray cores that an untended write flips; and speed, with poems of up to
-100 KB, and with 10,000 requests.
-No day reaches a closing sweep with under 40 mA, so its wording is tested apart from the command.
+how that's printed; that the allowance changes nothing else on such a day; the stray cores that an
+untended write flips; and speed, with poems of up to 100 KB, and with 10,000 requests.
+No day reaches a closing sweep with less than the allowance, so its wording is tested apart from the
+command.
 No rule relies on a check at run time.
