@@ -51,11 +51,11 @@ under half a second while the currents work. Once they don't, each pulse flips c
 wires, so 10,000 untended requests for the whole memory, all in one hot minute, can take 25 seconds.
 
 ## The safety allowance
-`--allowance MA` is the least margin with which the memory is driven: 10, 20, 30, 40, 50 or 60 mA,
-and 40 by default. The poem is stored if the dawn's sweep finds that much, and the controller stops
-when a sweep finds less. It restarts with 10 mA more, or with just the allowance at the closing
-dawn. With `--untended`, the allowance decides only whether the poem is stored. The reasons give the
-numbers that apply, so with `--allowance 30` they read:
+`--allowance MA` is the margin that a sweep has to find for the memory to be driven: 10, 20, 30, 40,
+50 or 60 mA, and 40 by default. The poem is stored if the dawn's sweep finds that much, and the
+controller stops when a sweep finds less. It restarts with 10 mA more, or with just the allowance at
+the closing dawn. With `--untended`, the allowance decides only whether the poem is stored. The
+reasons give the numbers that apply, so with `--allowance 30` they read:
 
     margin 20 mA is under the 30 mA safety allowance
     margin 30 mA is under the 40 mA needed to restart
@@ -82,7 +82,8 @@ sweeps, so a controller that's driving with that little also sweeps after 2.5 °
 ## What's proved
 These hold for every poem, seed, allowance, file of requests and sequence of temperatures that the
 model allows. Below the *cool limit*, even the worst cores have the allowance. It's 55 °C for 40 mA,
-and moves 10 °C for each 10 mA, from 85 °C for 10 mA to 35 °C for 60 mA.
+and moves 10 °C for each 10 mA, from 85 °C for 10 mA to 35 °C for 60 mA. A *reading* is the check
+of the whole poem that's made each minute, as opposed to a read that you request.
 
 **The cores**
 - A threshold falls by 4 mA a degree. A pulse switches exactly the cores whose thresholds it reaches,
@@ -92,18 +93,20 @@ and moves 10 °C for each 10 mA, from 85 °C for 10 mA to 35 °C for 60 mA.
 - Each bit that's read comes from the sense wire, as its core is cleared.
 
 **The controller**
-- It sweeps exactly when the schedule or 5 °C of drift calls for it, or 2.5 °C of warming while it's
-  driving with 10 mA, or it's stopped at the closing dawn. Sweeping and retuning pulse only the
-  patch, and change no bit of the memory.
+- It sweeps at these times and no others: on schedule; after 5 °C of drift; after 2.5 °C of warming,
+  if it's driving with a margin of 10 mA; and at the closing dawn, if it's stopped.
+- Sweeping and retuning pulse only the patch, and change no bit of the memory.
 - A sweep records a pass exactly where the currents work for every core of the patch.
 - It chooses the center of a largest square of passes, and the memory has at least that margin too.
-  It stops exactly when the margin is under the allowance, or under 10 mA more for a restart before
-  the closing dawn. The reason that it records is true of the sweep, and names that allowance.
+- It stops exactly when a sweep finds less than the allowance. It restarts exactly when one finds
+  10 mA more than the allowance, or just the allowance at the closing dawn. The reason that it
+  records is true of that sweep's plot, and has the allowance that you chose.
 - It never stops below the cool limit, and a sweep more than 10 °C below that always restarts it.
-- While it's stopped, reads and writes are refused with that reason, and send no pulse. Otherwise
-  they succeed, with the currents for which the last sweep found the whole allowance. Those are
-  still inside the memory's own margin, having lost at most 20 mA of the allowance. They pulse the
-  memory's own cores at their present temperature, and the controller undoes nothing.
+- While it's stopped, it sends the memory no pulse, and refuses reads and writes with its reason.
+- Otherwise it reads and writes with the currents for which the last sweep found the whole allowance.
+  It pulses the memory's own cores at their present temperature, and undoes nothing.
+- Those currents always work. But drift between sweeps can use up to 20 mA of the allowance, so with
+  an allowance of 10 or 20 there may be nothing to spare.
 
 **A tended day**
 - The poem is stored once, before any request or reading. Each minute the cores then take the
@@ -120,13 +123,14 @@ and moves 10 °C for each 10 mA, from 85 °C for 10 mA to 35 °C for 60 mA.
   the cool limit. If the peak is too, no reading is skipped.
 
 **An untended day**
-- It stores the poem exactly if the patch has the allowance at dawn, so always below the cool limit.
-  It stores it once, and reads the same cores each minute, with the currents that the sweep chose.
+- It stores the poem on just the same dawns as a tended day. It stores it once, and reads the same
+  cores each minute, with the currents that the dawn's sweep chose.
 - Until the day ends, each request is made once, in order, in its own minute and with those
   currents. Nothing else writes, and no harm is undone.
 - It ends as damaged at the first reading that isn't the poem as revised so far, and as intact only
-  if all 1,441 were right. No reading is wrong if the peak is at most 10 °C above the dawn with
-  an allowance of 40 mA, or 2.5 °C for each 10 mA of any other.
+  if all 1,441 were right. Requested reads aren't judged, so one can be wrong on an intact day.
+- No reading is wrong if the attic warms by at most 2.5 °C for each 10 mA of the allowance, which is
+  10 °C by default.
 
 **The command**
 - It runs a day unless the command line or one of its files is refused. The seed goes to both the
@@ -134,10 +138,11 @@ and moves 10 °C for each 10 mA, from 85 °C for 10 mA to 35 °C for 60 mA.
   the day.
 - The poem is what was read from the named file, byte for byte, or else the built-in one. If the
   file can't be read, the exit code is 2.
-- The requests are those that were parsed from the named file, in order of time and then of line.
-  Once parsed, they're accepted exactly if each fits the poem and the cores as the earlier ones
-  leave them. If the file is refused, the exit code is 2, and nothing of the day is printed. Parsing
-  its lines, and naming the faulty one, are only tested.
+- The day is given the requests that were parsed from the named file, in order of time and then of
+  line. They're accepted exactly if each fits the poem and the cores as the earlier ones leave them.
+  If the file is refused, the exit code is 2, and nothing of the day is printed. It's only tested
+  that each line becomes the request that it spells, that none is lost in parsing, and that the
+  faulty one is named.
 - The exit code is 0, 1 or 3 according to how the day ended. The last thing printed is that day's
   closing text, which ends with the controller's reason or else quotes the last reading.
 - Its own code never panics.
@@ -147,6 +152,9 @@ and moves 10 °C for each 10 mA, from 85 °C for 10 mA to 35 °C for 60 mA.
   which is proved of the weaving, and on both planes being at one temperature.
 - A stop is judged on the patch, whose other cores may be more extreme than any in the memory. So it
   can come a little before the memory itself needs it.
+- Only currents from 90 to 400 mA are swept, and a margin counts only as far as the plot's edge. So
+  above 85 °C, a stop's reason can understate the cores' real margin, and a poem can be refused with
+  `--allowance 10` although the cores have that much.
 - They cover little of what's printed. It's only tested that every sweep is shown, with the right
   time, temperature and plot, and every request with its answer, its wait and its count of flipped
   cores. So are the closing text's counts, including the late requests, its verdict of written,
