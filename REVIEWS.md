@@ -36,3 +36,37 @@
 
 Two gaps that the owner has already settled are unchanged: 100 KB of `\xff` took 134 s with
 `--untended`, and a poem's size has no limit.
+
+## 2027-01-07, a second look at the same code (69f3819)
+**No bug found.**
+
+### What was tried
+The first review worked from the printed plots, and compared untended days only with an older build.
+So this one used a separate model of the physics, which took only the cores' grades and the hourly
+heat from the program.
+- 2,000 random untended days, with poems of up to three mats, writes across a mat's edge, and writes
+  that lengthen the poem. The model pulsed every core on both wires. Each dawn's plot, read, flip
+  count, minute of damage, tally, quoted poem and exit code agreed. 499 days ended damaged, 993
+  intact, and 508 were refused.
+- 600 random tended days, with every allowance. All 10,865 sweeps agreed in their time, temperature,
+  cause, margin and passes, and in where `@` and `#` stand while the controller is driving.
+- The program's own output as a poem and as requests, output appended to the poem's file, files
+  replaced or removed during the day, and pipes that stall for 70 s.
+- A requests file cut short at every byte, text that looks like a request or a comment, and all 256
+  bytes read out and written back. Poems with joiners, lone CRs and blank lines at either end, and
+  one in UTF-16.
+- Output that's full or closed, an empty environment, and options that are repeated, cut short or
+  oddly spelled.
+- Size: 200,000 scattered writes to a 100 KB poem, 300,000 requests that wait from one minute, a write
+  of 100 KB, and 3,000,000 comments each took under 3 s.
+
+### For the owner to decide
+1. **A second `--requests` silently replaces the first.** Let `a` hold `07:00 write 0 "A"`, and `b`
+   hold `07:00 read 0 2`. With `--requests a --requests b`, the write is never made, and the day
+   exits with 0 after "1 of 1 request carried out". `a` needn't even exist. It's usual for the last
+   option to win, but someone who keeps reads and writes in two files would lose the first file's.
+   Should a repeat be refused?
+2. **Lost output gives 101 only on a day that would have exited with 0.** README.md says, without that
+   condition, that output that can't be written ends the command with 101. `--untended > /dev/full`
+   exits with 1, and `--dawn 56 > /dev/full` with 3, and neither says that its output was lost. Those
+   codes are true of the day, and lost output never gave 0. Is it enough to correct README.md?
