@@ -135,6 +135,32 @@ test "a bad command line exits with 2, before anything is printed" with scenario
   })
 }
 
+test "an option that takes a value is refused the second time, and named" with scenarios {
+  (arguments, option) = each(
+    ("--requests a --requests b", "--requests"),
+    ("--requests a --requests a", "--requests"),
+    ("--allowance 15 --allowance 30", "--allowance"),
+    ("--dawn 20 --peak 20 --dawn 20", "--dawn"),
+    ("--peak=30 --peak 40", "--peak"),
+    ("--every 720 --every=720", "--every"),
+    ("--seed 1 --seed 1", "--seed"),
+  )
+
+  with_tool(() => {
+    write_file("a", "07:00 write 0 \"A\"\n")
+    write_file("b", "07:00 read 0 2\n")
+    expect run_command("haiku --brief {arguments}")
+      == CommandResult { exit_code: 2, stderr: "attic: {option} was given twice (see --help)\n" }
+  })
+}
+
+test "a flag may be repeated" with scenarios {
+  flags = each("--brief --untended --brief --untended", "-bb --untended --brief")
+  with_tool(() => {
+    expect run_command("haiku {flags}") == run_command("haiku --brief --untended")
+  })
+}
+
 fn expect_brief_day(arguments: Str, exit_code: Int, stdout: Str) {
   with_tool(() => {
     write_file("poem.txt", "The iron holds\nthe line unread.\n")
