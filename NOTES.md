@@ -16,6 +16,7 @@
 10. On a tended day that stores my poem, every request is carried out exactly once, in order, at the first minute from its time when the controller is driving.
 11. On such a day, heat changes only when requests happen. Every read, and the closing dawn, gives my poem with all earlier writes applied.
 12. Without `--allowance`, or with `--allowance 40`, every day is exactly as it was before that option.
+13. No request of mine is dropped in silence. If the day runs, it's given every request in the file that I named, as I spelled it. Otherwise I'm told what's wrong, and the exit code is 2.
 
 ## Other rules that a user would notice
 - A day is 1,441 readings, since both dawns count. Scheduled sweeps are counted from 06:00, and an early sweep doesn't move them.

@@ -22,11 +22,15 @@ Some of the lines from `--brief`:
     14:00  60.5 °C  STOPPED: margin 30 mA is under the 40 mA safety allowance
     18:30  47.3 °C  RESTARTED at row 210 mA, column 210 mA, margin 50 mA
 
-`--help` lists the options. The exit code is 0 if the poem is read back intact at the end, 1 if it's
-damaged, 2 for a bad option, an unreadable file or a faulty request, and 3 if the dawn had too
-little margin to store it. The default day takes about a tenth of a second, and a day with a poem of
-100 KB about eight seconds. `--untended` can be much slower if the heat doesn't spoil the poem, as
-when its bits are all the same: 100 KB of those can take two minutes.
+`--help` lists the options. One that takes a value may be given only once, and a repeat is refused,
+even with the same value. `--brief` and `--untended` may be repeated.
+
+The exit code is 0 if the poem is read back intact at the end, 1 if it's damaged, 2 for a bad
+option, an unreadable file or a faulty request, and 3 if the dawn had too little margin to store it.
+
+The default day takes about a tenth of a second, and a day with a poem of 100 KB about eight
+seconds. `--untended` can be much slower if the heat doesn't spoil the poem, as when its bits are
+all the same: 100 KB of those can take two minutes.
 
 ## Requests
 `--requests FILE` reads and writes the poem at the times that you choose, one request to a line:

@@ -119,7 +119,7 @@ fn main() -> u8 {
     last Console.print(line) returned _ and line == text.trim_suffix("\n")
   }
 
-  options = cli.read<Options>("attic") catch e { return cli.report(e) }
+  options = cli.read<Options>("attic", reject_repeats: true) catch e { return cli.report(e) }
   poem = read_poem(options.poem) catch e { return io.report(2, "attic: {e}") }
 
   weave = loom.weave(options.seed, poem.size)
