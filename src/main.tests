@@ -569,6 +569,16 @@ test "a faulty request exits with 2 and names its line, before anything is print
   })
 }
 
+test "requests after a comment that ends in CR alone aren't lost in it" with scenarios {
+  with_tool(() => {
+    write_file("requests.txt", "# My changes\r07:00 write 0 \"A\"\r08:00 read 0 2\r")
+    expect run_command("haiku --brief --requests requests.txt") == CommandResult {
+      exit_code: 2,
+      stderr: "attic: line 1: lines have to end in LF or CR LF, but this comment goes on after a CR\n",
+    }
+  })
+}
+
 const ring_requests: [Str] = [`14:10 write 4 "ring"`, "15:00 read 0 14"]
 
 test "with an allowance of 30 mA, the usual afternoon brings no stop" with scenarios {
