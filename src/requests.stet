@@ -115,12 +115,42 @@ fn size_after(request: Request, poem_size: Size, capacity: Size) -> Size fails P
   max(poem_size, end)
 }
 
+// Whether a line has nothing that could be meant as a request. All but its whitespace is in a
+// comment, even to an editor that starts a new line at each CR.
+spec fn asks_nothing(line: [u8]) -> Bool {
+  every at in 0..line.size { line[at].is_space() or is_in_comment(line, at) }
+}
+
+spec fn is_in_comment(line: [u8], at: Int) -> Bool {
+  any hash in 0..line.size {
+    hash <= at < line.size
+      and line[hash] == '#'
+      and every i in 0..hash { line[i].is_space() }
+      and every i in hash..at { line[i] != '\r' }
+  }
+}
+
+spec fn has_line(requests: [Request], line: Int) -> Bool {
+  any request in requests { request.line == line }
+}
+
 // Returns the file's requests in the order that they're to be made.
 pub fn parse(file: [u8]) -> List<Request> fails Fault {
   claim if succeeds { in_order(result) }
 
+  // No line that could be meant as a request is passed over, and no other line is refused.
+  spec lines = file.parts('\n')
+  claim if succeeds {
+    every i in 0..lines.size { has_line(result, i + 1) == not asks_nothing(lines[i]) }
+  }
+
+  claim if fails Fault { line, .. } {
+    1 <= line <= lines.size and not asks_nothing(lines[line - 1])
+  }
+
   var requests = List<Request>()
   for index, untrimmed in file.split('\n').list() {
+    invariant every i in 0..index { has_line(requests, i + 1) == not asks_nothing(lines[i]) }
     invariant every request in requests { request.line <= index }
     invariant every i in 0..requests.size, j in 0..requests.size {
       if i < j { requests[i].line < requests[j].line }

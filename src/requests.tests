@@ -62,6 +62,91 @@ test "a malformed line is named, with what's wrong" {
 
 expect "{Fault { line: 1000, problem: :unclosed }}" == "line 1000: the text has no closing quote"
 
+table Ending | bytes: Str {
+  lf         | "\n"
+  cr_lf      | "\r\n"
+  cr         | "\r"
+}
+
+table Padding | bytes: Str {
+  nothing     | ""
+  blanks      | " \t\u{c}"
+}
+
+type TimeOfDay = Int where 0 <= it < 1440
+type Length = u16 where it > 0
+type Remark = u8 where it != '\r' and it != '\n'
+type Spelling = List<(u8, Bool)> where it.size > 0  // Each byte, and whether it's given in hex.
+
+type Content =
+  | blank
+  | comment(List<Remark>)
+  | read(TimeOfDay, address: u16, Length)
+  | write(TimeOfDay, address: u16, Spelling)
+
+// A line as its author sees it, whose editor may end it in CR alone.
+data Typed { before: Padding, content: Content, after: Padding, ending: Ending }
+
+fn spell_time(time: TimeOfDay) -> Text { "{(time / 60).zero_pad(2)}:{(time % 60).zero_pad(2)}" }
+
+fn spell_byte(byte: u8, is_hex: Bool) -> List<u8> {
+  if is_hex { return concat(["\\x{byte.hex(2)}"]) }
+  match byte {
+    '\n' => ['\\', 'n']
+    '"' | '\\' => ['\\', byte]
+    else => [byte]
+  }
+}
+
+fn Typed.spelled(self) -> List<u8> {
+  text = match @content {
+    :blank => List<u8>()
+    :comment(remarks) => concat(["#", remarks.map(remark => u8(remark))])
+    :read(time, address, size) => concat(["{spell_time(time)} read {address} {size}"])
+    :write(time, address, spelling) => {
+      quoted = spelling.flat_map(((byte, is_hex)) => spell_byte(byte, is_hex))
+      concat(["{spell_time(time)} write {address} \"", quoted, "\""])
+    }
+  }
+
+  concat([@before.bytes, text, @after.bytes, @ending.bytes])
+}
+
+fn Typed.meant(self, line: Size) -> Request? {
+  (time, address, action) = match @content {
+    :blank | :comment(_) => return none
+    :read(time, address, size) => (time, address, Action.read(size))
+    :write(time, address, spelling) => (time, address, Action.write(spelling.map(pair => pair.0)))
+  }
+
+  Request { line, minute: (time + 18 * 60) % 1440, address, action }
+}
+
+test "a file gives every request as it was spelled, unless CR alone joins two lines" (
+  typed: List<Typed>,
+) {
+  file = typed.flat_map(one => one.spelled())
+  var meant = List<Request>(), line = 1, is_line_used = false
+  for one in typed {
+    if one.content is not :blank {
+      if is_line_used {
+        expect parse(file) fails Fault { line, .. }
+        return
+      }
+
+      is_line_used = true
+    }
+
+    if one.meant(line) is some(request) { meant.push(request) }
+    if one.ending is not :cr {
+      line += 1
+      is_line_used = false
+    }
+  }
+
+  expect parse(file) == meant.sorted_by(request => request.minute)
+}
+
 // The poem has 4 bytes, and the cores have room for 8.
 fn check_lines(lines: [Str]) { check(parse(lines.join("\n")), "iron", 8) }
 
