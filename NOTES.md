@@ -35,7 +35,7 @@
 - The same options always give the same day.
 - Each minute goes: any sweep, storing the poem (first minute only), waiting requests, that minute's requests, then the reading, which is judged against the poem as revised so far. Requests bring no sweep, and aren't readings.
 - A request's time is HH:MM, with two digits each, from 00:00 to 23:59. 06:00 is the first dawn. Addresses and lengths are decimal digits, with no sign or comma.
-- Only spaces separate a request's fields. Whitespace around a line is ignored, so a comment may be indented, but nothing may follow a request on its line.
+- Only spaces separate a request's fields. Whitespace around a line is ignored, so a comment may be indented, but nothing may follow a request on its line. Whitespace is spaces, tabs, form feeds and CRs, so a CR before a comment's `#` is ignored too.
 - A requests file is checked whole, even on a day that won't store the poem. Lines count from 1, with blank ones and comments. One fault is named: the first line that's malformed, or else the first request, in order of time, that doesn't fit.
 - A write counts the cores that it leaves changed, so one that an untended write flips and flips back isn't counted. A write that flips none still makes the poem "revised".
 - A requests file with no requests still adds the tally's second line, "0 of 0 requests carried out, 0 late."

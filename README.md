@@ -42,7 +42,12 @@ all the same: 100 KB of those can take two minutes.
 Text stands for its own bytes, with the escapes `\n`, `\"`, `\\` and `\xHH`. Requests go in order of
 time, from 06:00 round to 05:59, and ties go in the file's order. A read has to lie inside the poem
 as earlier requests leave it. A write starts inside it or right at its end, and may lengthen it to
-fill the cores that were woven. A line that breaks these rules is named before anything is printed.
+fill the cores that were woven.
+
+Lines end in LF or CR LF, and CR alone doesn't end one. So that it can't hide a request, a comment
+may have nothing but whitespace after a CR. A CR inside quoted text stands for itself.
+
+A line that breaks these rules is named before anything is printed.
 
 While the controller is stopped, requests wait in order for the restart:
 
@@ -144,9 +149,11 @@ of the whole poem that's made each minute, as opposed to a read that you request
   file can't be read, the exit code is 2.
 - The day is given the requests that were parsed from the named file, in order of time and then of
   line. They're accepted exactly if each fits the poem and the cores as the earlier ones leave them.
-  If the file is refused, the exit code is 2, and nothing of the day is printed. It's only tested
-  that each line becomes the request that it spells, that none is lost in parsing, and that the
-  faulty one is named.
+  If the file is refused, the exit code is 2, and nothing of the day is printed.
+- No line is lost in parsing. Unless the file is refused, each line gives a request, apart from
+  blank ones and comments with nothing but whitespace after a CR. Those are never called malformed.
+  It's only tested that a well-formed line is accepted, that it becomes the request that it spells,
+  and that the faulty one is named.
 - The exit code is 0, 1 or 3 according to how the day ended. The last thing printed is that day's
   closing text, which ends with the controller's reason or else quotes the last reading.
 - Its own code never panics.

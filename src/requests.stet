@@ -61,6 +61,7 @@ pub type Problem =
   | bad_escape
   | empty_text
   | left_over
+  | lone_cr
   | read_outside(poem_size: Size)
   | write_outside(poem_size: Size)
   | too_long(capacity: Size)
@@ -83,6 +84,7 @@ fn problem_text(problem: Problem) -> LogLine {
       "a backslash has to be followed by n, a quote, a backslash, or x and two hex digits"
     :empty_text => "a write needs at least one byte"
     :left_over => "nothing may follow the request"
+    :lone_cr => "lines have to end in LF or CR LF, but this comment goes on after a CR"
     :read_outside(size) => "the read goes past the poem's end, which by then is at {size}"
     :write_outside(size) => "the write starts past the poem's end, which by then is at {size}"
     :too_long(capacity) => "the write goes past the memory's end, which is at {capacity}"
@@ -158,7 +160,12 @@ pub fn parse(file: [u8]) -> List<Request> fails Fault {
 
     line = index + 1
     text = untrimmed.trim()
-    if text.is_empty() or text.starts_with("#") { continue }
+    if text.is_empty() { continue }
+    if text.starts_with("#") {
+      if text.has('\r') { fail Fault { line, problem: :lone_cr } }
+      continue
+    }
+
     requests.push(parse_request(line, text) catch problem { fail Fault { line, problem } })
   }
 

@@ -11,6 +11,10 @@ test "blank lines and comments are counted, and otherwise ignored" {
   expect parse("").is_empty()
 }
 
+test "a comment may have a CR with only whitespace after it, or before its #" {
+  expect parse(each("# why\r", "# why\r\r\n", "# why\r \t\r\n", "\r# why\n")).is_empty()
+}
+
 test "requests go from 06:00 round to 05:59, and ties go in the file's order" {
   times = ["05:59", "00:00", "09:15", "23:59", "09:15", "06:00", "09:15"]
   requests = parse(times.map(time => "{time} read 0 1").join("\n"))
@@ -55,6 +59,8 @@ test "a malformed line is named, with what's wrong" {
     (`09:15 write 0 "\X41"`, Problem.bad_escape),
     (`09:15 write 0 ""`, Problem.empty_text),
     (`09:15 write 0 "a" "b"`, Problem.left_over),
+    ("# why\r09:15 read 0 1", Problem.lone_cr),
+    (" #\r\r # why\r", Problem.lone_cr),
   )
 
   expect parse("06:00 read 0 1\n\n{text}\nnonsense") fails Fault { line: 3, problem }
