@@ -719,6 +719,59 @@ test "an untended poem is stored with the allowance" with scenarios {
     """)
 }
 
+test "a dawn at which only currents under 90 mA work names those that were swept" with scenarios {
+  arguments = "--dawn 91 --peak 91 --every 30 --seed 1 --allowance 10"
+  expect_brief_day(arguments, exit_code: 3, stdout: """
+    A poem of 32 bytes, 4,096 cores, and a test patch of 256 more.
+    The attic is 91.0 °C at dawn, and will reach 91.0 °C.
+
+    06:00  91.0 °C  STOPPED: no pair of currents from 90 to 400 mA works on the test patch
+
+    1 sweep, 0 readings of the poem, 0 skipped while stopped.
+    The poem was never stored: no pair of currents from 90 to 400 mA works on the test patch.
+
+    """)
+}
+
+test "so do a hot afternoon's sweeps, and a request that waits through it" with scenarios {
+  arguments = "--dawn 54 --peak 100 --every 5000 --seed 1"
+  expect_requests(arguments, [`15:00 write 0 "A"`], exit_code: 0, stdout: """
+    A poem of 32 bytes, 4,096 cores, and a test patch of 256 more.
+    The attic is 54.0 °C at dawn, and will reach 100.0 °C.
+
+    06:00  54.0 °C  driving at row 190 mA, column 190 mA, margin 40 mA
+    07:35  59.0 °C  STOPPED: margin 30 mA is under the 40 mA safety allowance (early sweep)
+    08:22  64.0 °C  still stopped: margin 30 mA is under the 40 mA safety allowance (early sweep)
+    08:59  69.0 °C  still stopped: margin 20 mA is under the 40 mA safety allowance (early sweep)
+    09:44  74.0 °C  still stopped: margin 20 mA is under the 40 mA safety allowance (early sweep)
+    10:33  79.0 °C  still stopped: margin 10 mA is under the 40 mA safety allowance (early sweep)
+    11:17  84.1 °C  still stopped: margin 10 mA is under the 40 mA safety allowance (early sweep)
+    11:52  89.2 °C  still stopped: margin 0 mA is under the 40 mA safety allowance (early sweep)
+    13:17  94.2 °C  still stopped: no pair of currents from 90 to 400 mA works on the test patch (early sweep)
+    14:30  99.2 °C  still stopped: no pair of currents from 90 to 400 mA works on the test patch (early sweep)
+    15:00 100.0 °C  write of 1 byte at 0 waits: no pair of currents from 90 to 400 mA works on the test patch
+    16:32  94.2 °C  still stopped: no pair of currents from 90 to 400 mA works on the test patch (early sweep)
+    17:44  89.2 °C  still stopped: margin 0 mA is under the 40 mA safety allowance (early sweep)
+    18:33  84.2 °C  still stopped: margin 10 mA is under the 40 mA safety allowance (early sweep)
+    19:23  79.2 °C  still stopped: margin 10 mA is under the 40 mA safety allowance (early sweep)
+    20:30  74.2 °C  still stopped: margin 20 mA is under the 40 mA safety allowance (early sweep)
+    21:27  69.2 °C  still stopped: margin 20 mA is under the 40 mA safety allowance (early sweep)
+    22:57  64.2 °C  still stopped: margin 30 mA is under the 40 mA safety allowance (early sweep)
+    00:53  59.2 °C  still stopped: margin 30 mA is under the 40 mA safety allowance (early sweep)
+    05:19  54.2 °C  still stopped: margin 40 mA is under the 50 mA needed to restart (early sweep)
+    06:00  54.0 °C  RESTARTED at row 190 mA, column 190 mA, margin 40 mA (last sweep)
+    06:00  54.0 °C  wrote 1 byte at 0, 3 cores flipped (asked at 15:00)
+
+    20 sweeps, 96 readings of the poem, 1,345 skipped while stopped.
+    1 of 1 request carried out, 1 late.
+    At dawn, the poem reads as it was revised:
+
+        Ahe iron holds
+        the line unread.
+
+    """)
+}
+
 test "--help lists the allowance" with scenarios {
   with_tool(() => {
     expect run_command("--help").stdout.contains(
