@@ -1,5 +1,6 @@
-import ./controller { Controller }
+import ./controller { Allowance, Controller }
 import ./loom
+import ./plane { Plane, threshold }
 
 // The sweeps of a controller that meets these temperatures, one each half hour.
 fn sweeps_at(temperatures: [Temperature]) -> List<Sweep> {
@@ -34,6 +35,56 @@ test "a reason gives the numbers that apply to its allowance" {
     == "margin 20 mA is under the 30 mA safety allowance"
   expect stop_text(:too_narrow(Middle { setting, reach: 3 }, 30))
     == "margin 30 mA is under the 40 mA needed to restart"
+}
+
+// Whether a current on both wires would work, even if each were off by `spare`. If any pair works,
+// so does its larger current on both wires, so these tests needn't try the others.
+fn works(patch: Plane, current: Int, spare: Int) -> Bool {
+  patch.grades.all(grade => {
+    current + spare < threshold(grade, patch.temperature) <= 2 * (current - spare)
+  })
+}
+
+// A margin is counted in the plot's steps, and only as far as its edge.
+fn has_plotted_margin(patch: Plane, margin: Int) -> Bool {
+  for current in 90 + margin..=400 - margin by 10 {
+    if works(patch, current, margin) { return true }
+  }
+
+  false
+}
+
+// Takes a reason at its word, and tries it on the cores.
+fn expect_true(reason: Str, patch: Plane, allowance: Allowance) {
+  match reason.words().filter_map(word => word.to_int()) {
+    [] if reason.starts_with("no pair of currents ") => {
+      for current in 0..=1000 { expect not works(patch, current, 0) }
+    }
+    [least, most] if reason.starts_with("no pair of currents from ") => {
+      for current in least..=most { expect not works(patch, current, 0) }
+    }
+    [margin, limit] if reason.starts_with("margin {margin} mA is under the {limit} mA ") => {
+      expect has_plotted_margin(patch, margin) and not has_plotted_margin(patch, margin + 10)
+      expect margin < limit
+      expect limit == if reason.ends_with("safety allowance") { allowance } else { allowance + 10 }
+    }
+    else => panic("this test can't judge the reason: {reason}")
+  }
+}
+
+test "every reason for a stop is true of the patch, as it's worded" (
+  seed: Int,
+  allowance: Allowance,
+  temperature: Temperature,
+  minute: Minute,
+) {
+  // The first sweep can refuse the poem, the second stops the controller, and the third can fail to
+  // restart it.
+  var tender = Controller(loom.weave(seed, 0), 1, allowance)
+  for (at, heat) in [(0, temperature), (1, 1000), (minute, temperature)] {
+    _ = tender.tick(at, heat)
+    if tender.state is :stopped(reason) { expect_true(stop_text(reason), tender.patch, allowance) }
+  }
 }
 
 test "a last sweep that finds less than the allowance says why, and so does the closing text" {
