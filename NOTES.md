@@ -22,7 +22,8 @@
 - A day is 1,441 readings, since both dawns count. Scheduled sweeps are counted from 06:00, and an early sweep doesn't move them.
 - The allowance is 10, 20, 30, 40, 50 or 60 mA. It decides whether the poem is stored, and on a tended day when the controller stops, but never which currents it chooses.
 - A stop isn't for good. The controller goes on sweeping the patch, and restarts once a sweep finds 10 mA more than the allowance, or just the allowance at the closing dawn.
-- A reason names the allowance if the margin is under that, and otherwise the margin that's needed to restart.
+- A reason names the allowance if the margin is under that, and otherwise the margin that's needed to restart. If the plot has no pass, it's "no pair of currents from 90 to 400 mA works on the test patch".
+- A reason says what the last sweep found. A waiting request's line repeats it, even if the attic has cooled or warmed since.
 - 5 °C of drift since the last sweep, up or down, brings an early sweep, even during a stop. So does 2.5 °C of warming, while the controller is driving with a margin of 10 mA.
 - There's never more than one sweep in a minute. One that's on schedule isn't marked as early or last, and an early one isn't marked as last. A last sweep is counted and plotted like any other, and a controller that's driving makes none.
 - The patch matches the memory's softest and hardest cores, and its other cores may be more extreme. So `--dawn 56 --peak 56` refuses a poem that the memory itself has the margin for.

@@ -67,7 +67,9 @@ test "a dawn that's too hot exits with 3, and says why" with scenarios {
   with_tool(() => {
     result = run_command("--dawn 100 --peak 100")
     expect result.exit_code == 3
-    expect result.stdout.ends_with("never stored: no pair of currents works on the test patch.\n")
+    expect result.stdout.ends_with(
+      "never stored: no pair of currents from 90 to 400 mA works on the test patch.\n"
+    )
   })
 }
 
@@ -253,9 +255,9 @@ test "the same 40 mA isn't enough 17 minutes sooner" with scenarios {
     10:36  79.0 °C  still stopped: margin 10 mA is under the 40 mA safety allowance (early sweep)
     11:23  84.0 °C  still stopped: margin 10 mA is under the 40 mA safety allowance (early sweep)
     12:06  89.0 °C  still stopped: margin 0 mA is under the 40 mA safety allowance (early sweep)
-    13:12  94.0 °C  still stopped: no pair of currents works on the test patch (early sweep)
-    14:43  99.0 °C  still stopped: no pair of currents works on the test patch (early sweep)
-    16:34  94.0 °C  still stopped: no pair of currents works on the test patch (early sweep)
+    13:12  94.0 °C  still stopped: no pair of currents from 90 to 400 mA works on the test patch (early sweep)
+    14:43  99.0 °C  still stopped: no pair of currents from 90 to 400 mA works on the test patch (early sweep)
+    16:34  94.0 °C  still stopped: no pair of currents from 90 to 400 mA works on the test patch (early sweep)
     17:34  89.0 °C  still stopped: margin 0 mA is under the 40 mA safety allowance (early sweep)
     18:26  84.0 °C  still stopped: margin 10 mA is under the 40 mA safety allowance (early sweep)
     19:23  79.0 °C  still stopped: margin 10 mA is under the 40 mA safety allowance (early sweep)

@@ -79,7 +79,7 @@ fn Region.draw(self, middle: Square?, is_driving: Bool) -> List<Text> {
 }
 
 fn why_stopped(middle: Square?, allowance: Int) -> Text {
-  square = middle else return "no pair of currents works on the test patch"
+  square = middle else return "no pair of currents from 90 to 400 mA works on the test patch"
   limit = if square.margin < allowance {
     "{allowance} mA safety allowance"
   } else {

@@ -97,7 +97,10 @@ fn tuning_text(middle: Middle) -> Text {
 fn stop_text(reason: Stop) -> Text {
   match reason {
     :not_swept => "the test patch hasn't been swept"
-    :nothing_passes => "no pair of currents works on the test patch"
+    :nothing_passes => {
+      swept = "from {current_at(0)} to {current_at(levels - 1)} mA"
+      "no pair of currents {swept} works on the test patch"
+    }
     :too_narrow(middle, allowance) if middle.margin() < allowance => {
       "margin {middle.margin()} mA is under the {allowance} mA safety allowance"
     }

@@ -24,7 +24,7 @@ test "each change of state has its own words" {
     "07:00  45.0 °C  retuned to row 220 mA, column 220 mA, margin 50 mA",
     "07:30  56.0 °C  STOPPED: margin 30 mA is under the 40 mA safety allowance",
     "08:00  57.0 °C  still stopped: margin 40 mA is under the 50 mA needed to restart",
-    "08:30 100.0 °C  still stopped: no pair of currents works on the test patch",
+    "08:30 100.0 °C  still stopped: no pair of currents from 90 to 400 mA works on the test patch",
     "09:00  20.0 °C  RESTARTED at row 290 mA, column 290 mA, margin 70 mA",
   ]
 }
@@ -57,9 +57,6 @@ fn has_plotted_margin(patch: Plane, margin: Int) -> Bool {
 // Takes a reason at its word, and tries it on the cores.
 fn expect_true(reason: Str, patch: Plane, allowance: Allowance) {
   match reason.words().filter_map(word => word.to_int()) {
-    [] if reason.starts_with("no pair of currents ") => {
-      for current in 0..=1000 { expect not works(patch, current, 0) }
-    }
     [least, most] if reason.starts_with("no pair of currents from ") => {
       for current in least..=most { expect not works(patch, current, 0) }
     }
@@ -158,7 +155,7 @@ test "a request's counts get singulars and commas, and its address gets neither"
   expect event_line(61, 95, :carried_out(many, :wrote(1000)))
     == "07:01   9.5 °C  wrote 1,000 bytes at 1000, 1,000 cores flipped (asked at 07:00)"
   expect event_line(60, 1000, :waits(many, :nothing_passes))
-    == "07:00 100.0 °C  write of 1,000 bytes at 1000 waits: no pair of currents works on the test patch"
+    == "07:00 100.0 °C  write of 1,000 bytes at 1000 waits: no pair of currents from 90 to 400 mA works on the test patch"
 }
 
 test "the tally has a second line if there was a file of requests, even an empty one" {
