@@ -110,6 +110,8 @@ of the whole poem that's made each minute, as opposed to a read that you request
 - It stops exactly when a sweep finds less than the allowance. It restarts exactly when one finds
   10 mA more than the allowance, or just the allowance at the closing dawn. The reason that it
   records is true of that sweep's plot, and has the allowance that you chose.
+- When a sweep finds no pass, no pair of currents from 90 to 400 mA works on the patch, even between
+  the plot's steps.
 - It never stops below the cool limit, and a sweep more than 10 °C below that always restarts it.
 - While it's stopped, it sends the memory no pulse, and refuses reads and writes with its reason.
 - Otherwise it reads and writes with the currents for which the last sweep found the whole allowance.

@@ -149,6 +149,13 @@ pub fn Controller.tick(edit self, minute: Size, temperature: Temperature) -> Swe
     sweep.before is :stopped(:nothing_passes | :too_narrow(_, _)) or sweep.after is :driving(_)
   }
 
+  // If it finds that nothing passes, no currents from 90 to 400 mA work, even between its steps.
+  claim if result is not none and @state is :stopped(:nothing_passes) {
+    every drive: Drive {
+      if 90 <= drive.row <= 400 and 90 <= drive.column <= 400 { not @patch.works_with(drive) }
+    }
+  }
+
   // Only the patch is pulsed, so the memory isn't even disturbed and put back.
   claim never uses Plane.pulse except [shmoo.sweep]
   claim before shmoo.sweep(swept) { swept.grades == old @patch.grades }
@@ -191,6 +198,7 @@ pub fn Controller.tick(edit self, minute: Size, temperature: Temperature) -> Swe
   @swept_at = temperature
   proof margin_carries_over(plot, needed, @allowance, @state, @patch, @store)
   proof cool_cores_have_margin(plot, @patch, needed / level_milliamps)
+  proof blank_plot_has_soft_core(plot, @patch)
   prove every center: Setting {
     is_clear(plot, center, @allowance / level_milliamps)
       == is_safe(center, @patch, temperature, @allowance)
@@ -238,6 +246,24 @@ proof fn plot_shows_allowance(plot: Shmoo, patch: Plane, center: Setting, allowa
     lower = Setting { row: center.row - reach, column: center.column - reach }
     prove plot.passes(upper) and plot.passes(lower)
     prove patch.works_with(upper.drive()) and patch.works_with(lower.drive())
+  }
+}
+
+// The strongest step that's too weak to disturb the softest core always switches the hardest, on
+// both wires. So a plot is blank only if even its weakest current disturbs a core.
+proof fn blank_plot_has_soft_core(plot: Shmoo, patch: Plane) {
+  require patch.grades.size > 0
+  require every setting: Setting { plot.passes(setting) == patch.works_with(setting.drive()) }
+  claim if every setting: Setting { not plot.passes(setting) } {
+    any grade in patch.grades { threshold(grade, patch.temperature) <= current_at(0) }
+  }
+
+  if patch.grades.min() is some(grade) {
+    spec softest = threshold(grade, patch.temperature)
+    spec level = ((softest - 1 - current_at(0)) / level_milliamps).clamp(0, levels - 1)
+    spec strongest = Setting { row: level, column: level }
+    prove if softest > current_at(0) { patch.works_with(strongest.drive()) }
+    prove if softest > current_at(0) { plot.passes(strongest) }
   }
 }
 
