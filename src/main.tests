@@ -581,6 +581,49 @@ test "requests after a comment that ends in CR alone aren't lost in it" with sce
   })
 }
 
+test "a file may start with a byte order mark, and in a text it's three bytes" with scenarios {
+  lines = [
+    "\u{feff}# My changes\r",
+    "07:00 write 0 \"\u{feff}a\rb\"\r",
+    "08:00 read 0 7\r",
+    "09:00 write 0 \"Lovely\"\r",
+  ]
+  expect_requests("--dawn 20 --peak 20 --every 1000 --seed 1 -b", lines, exit_code: 0, stdout: """
+    A poem of 32 bytes, 4,096 cores, and a test patch of 256 more.
+    The attic is 20.0 °C at dawn, and will reach 20.0 °C.
+
+    06:00  20.0 °C  driving at row 290 mA, column 290 mA, margin 70 mA
+    07:00  20.0 °C  wrote 6 bytes at 0, 22 cores flipped
+    08:00  20.0 °C  read 7 bytes at 0: "\\xef\\xbb\\xbfa\\x0dbo"
+    09:00  20.0 °C  wrote 6 bytes at 0, 20 cores flipped
+    22:40  20.0 °C  driving at row 290 mA, column 290 mA, margin 70 mA
+
+    2 sweeps, 1,441 readings of the poem, 0 skipped while stopped.
+    3 of 3 requests carried out, 0 late.
+    At dawn, the poem reads as it was revised:
+
+        Lovelyon holds
+        the line unread.
+
+    """)
+}
+
+test "a leading mark moves no line number, and only one is ignored" with scenarios {
+  bad_time = "expected a time from 00:00 to 23:59, and then a space"
+  lone_cr = "lines have to end in LF or CR LF, but this comment goes on after a CR"
+  (file, line, message) = each(
+    ("\u{feff}07:00 read 0 2\r\n# A good comment\r\n# A bad one\r08:00 write 0 \"A\"", 3, lone_cr),
+    ("\u{feff}07:00 read 0 2\n\u{feff}08:00 read 0 2", 2, bad_time),
+    ("\u{feff}\u{feff}07:00 read 0 2", 1, bad_time),
+    (" \u{feff}# A comment", 1, bad_time),
+  )
+
+  with_tool(() => {
+    expect run_requests("--brief", [file])
+      == CommandResult { exit_code: 2, stderr: "attic: line {line}: {message}\n" }
+  })
+}
+
 const ring_requests: [Str] = [`14:10 write 4 "ring"`, "15:00 read 0 14"]
 
 test "with an allowance of 30 mA, the usual afternoon brings no stop" with scenarios {
