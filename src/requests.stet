@@ -117,6 +117,11 @@ fn size_after(request: Request, poem_size: Size, capacity: Size) -> Size fails P
   max(poem_size, end)
 }
 
+// A byte order mark at the very start belongs to no line.
+spec fn lines_of(file: [u8]) -> [[u8]] {
+  (if file.starts_with([0xef, 0xbb, 0xbf]) { file[3..] } else { file }).parts('\n')
+}
+
 // Whether a line has nothing that could be meant as a request. All but its whitespace is in a
 // comment, even to an editor that starts a new line at each CR.
 spec fn asks_nothing(line: [u8]) -> Bool {
@@ -141,7 +146,7 @@ pub fn parse(file: [u8]) -> List<Request> fails Fault {
   claim if succeeds { in_order(result) }
 
   // No line that could be meant as a request is passed over, and no other line is refused.
-  spec lines = file.parts('\n')
+  spec lines = lines_of(file)
   claim if succeeds {
     every i in 0..lines.size { has_line(result, i + 1) == not asks_nothing(lines[i]) }
   }

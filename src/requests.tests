@@ -130,8 +130,9 @@ fn Typed.meant(self, line: Size) -> Request? {
 
 test "a file gives every request as it was spelled, unless CR alone joins two lines" (
   typed: List<Typed>,
+  has_mark: Bool,
 ) {
-  file = typed.flat_map(one => one.spelled())
+  file = concat([if has_mark { "\u{feff}" } else { "" }, typed.flat_map(one => one.spelled())])
   var meant = List<Request>(), line = 1, is_line_used = false
   for one in typed {
     if one.content is not :blank {
