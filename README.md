@@ -45,7 +45,9 @@ as earlier requests leave it. A write starts inside it or right at its end, and 
 fill the cores that were woven.
 
 Lines end in LF or CR LF, and CR alone doesn't end one. So that it can't hide a request, a comment
-may have nothing but whitespace after a CR. A CR inside quoted text stands for itself.
+may have nothing but whitespace after a CR. A CR inside quoted text stands for itself. One
+UTF-8 byte order mark at the very start of the file is ignored, and changes no line's number.
+Anywhere else it's three ordinary bytes.
 
 A line that breaks these rules is named before anything is printed.
 

@@ -1,6 +1,8 @@
 // The reads and writes that the poem's owner asks for, and the file that lists them.
 import ./weather { Minute, dawn_hour, day_minutes }
 
+const byte_order_mark = "\u{feff}"
+
 pub type Action = read(size: Size) | write(text: List<u8>)
 
 // `line` is where the file has it, counted from 1.
@@ -155,8 +157,9 @@ pub fn parse(file: [u8]) -> List<Request> fails Fault {
     1 <= line <= lines.size and not asks_nothing(lines[line - 1])
   }
 
+  unmarked = file.strip_prefix(byte_order_mark) else file
   var requests = List<Request>()
-  for index, untrimmed in file.split('\n').list() {
+  for index, untrimmed in unmarked.split('\n').list() {
     invariant every i in 0..index { has_line(requests, i + 1) == not asks_nothing(lines[i]) }
     invariant every request in requests { request.line <= index }
     invariant every i in 0..requests.size, j in 0..requests.size {
