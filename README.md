@@ -27,6 +27,8 @@ even with the same value. `--brief` and `--untended` may be repeated.
 
 The exit code is 0 if the poem is read back intact at the end, 1 if it's damaged, 2 for a bad
 option, an unreadable file or a faulty request, and 3 if the dawn had too little margin to store it.
+If the output can't be written, as on a full disk, a day that would have exited with 0 exits with
+101, and any other keeps its 1 or 3. A closed pipe ends any day with 141.
 
 The default day takes about a tenth of a second, and a day with a poem of 100 KB about eight
 seconds. `--untended` can be much slower if the heat doesn't spoil the poem, as when its bits are
@@ -174,8 +176,7 @@ of the whole poem that's made each minute, as opposed to a read that you request
   time, temperature and plot, and every request with its answer, its wait and its count of flipped
   cores. So are the closing text's counts, including the late requests, its verdict of written,
   revised or damaged, and how it words the reason and quotes the reading.
-- They don't cover time, running out of memory on a huge poem, or output that can't be written, which
-  ends the command with 101, or with 141 for a closed pipe.
+- They don't cover time, running out of memory on a huge poem, or output that can't be written.
 
 ## What's only tested
 All that a tended day prints is compared with a plain version, src/plain_day.tests, for the default

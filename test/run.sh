@@ -59,6 +59,19 @@ timeout 20 "$PROGRAM" --brief --dawn 56 --peak 56 > out || code=$?
 [ "$code" = 3 ] || { echo "expected exit code 3, but got $code"; exit 1; }
 expect_count 1 'never stored: margin 30 mA is under the 40 mA safety allowance.'
 
+# Output that can't be written turns a 0 into 101, and leaves the other codes as they are.
+expect_code_if_full() {
+  expected=$1
+  shift
+  code=0
+  timeout 20 "$PROGRAM" "$@" > /dev/full 2> errors || code=$?
+  [ "$code" = "$expected" ] || { echo "expected exit code $expected, but got $code"; exit 1; }
+}
+
+expect_code_if_full 101
+expect_code_if_full 1 --untended
+expect_code_if_full 3 --dawn 56
+
 # The built-in poem takes 10,000 requests in seconds. Each write fills the cores with one letter,
 # and a read of them all follows it. The 1,080 pairs from 14:00 to 18:29 wait for the restart.
 awk 'BEGIN {
