@@ -185,11 +185,17 @@ with and without requests. That covers the plots, the wording, the default of 40
 sweeps, the drivers' currents, which of several equally wide squares is chosen, the requests' lines,
 and that unused cores hold 0. The plain version takes its cores and weather from the program.
 
+Generated requests files, with any line endings and with or without a byte order mark, have to give
+back each request as it was spelled, or be refused at the line where CR alone joins two. The words
+of each reason for a stop are tried on the patch's cores, for generated seeds, allowances and
+temperatures.
+
 Other tests cover how the cores' grades are spread; the weather between dawn and the peak, and back;
-parsing the command line, and exiting with 2 for a bad one; the escapes in a request's text and in
-what a read shows; making the poem safe to print; when an untended poem spoils on a hotter day, and
-how that's printed; that the allowance changes nothing else on such a day; the stray cores that an
-untended write flips; and speed, with poems of up to 100 KB, and with 10,000 requests.
+parsing the command line, and exiting with 2 for a bad one or a repeated option; the exit codes on a
+full disk; the escapes in a request's text and in what a read shows; making the poem safe to print;
+when an untended poem spoils on a hotter day, and how that's printed; that the allowance changes
+nothing else on such a day; the stray cores that an untended write flips; and speed, with poems of
+up to 100 KB, and with 10,000 requests.
 No day reaches a closing sweep with less than the allowance, so its wording is tested apart from the
 command.
 No rule relies on a check at run time.
