@@ -1,7 +1,7 @@
 # Notes
 
 ## Open questions about the spec
-- Is an extra early sweep all right with `--allowance 10`? Thresholds fall by 20 mA in the 5 °C that may pass between sweeps, so a 10 mA margin could run out unseen and the poem be damaged, against rule 6. The ticket doesn't mention this. For now, a controller that's driving with only 10 mA also sweeps after 2.5 °C of warming. No other allowance is affected.
+None.
 
 ## Rules that must always hold
 1. With currents inside the working margin, a read gives me what's stored, and leaves the poem as it was.
@@ -15,7 +15,7 @@
 9. On a tended day, a poem that was stored at dawn is read back intact at the closing dawn, however hot the afternoon and whatever `--every` is.
 10. On a tended day that stores my poem, every request is carried out exactly once, in order, at the first minute from its time when the controller is driving.
 11. On such a day, heat changes only when requests happen. Every read, and the closing dawn, gives my poem with all earlier writes applied.
-12. Without `--allowance`, or with `--allowance 40`, every day is exactly as it was before that option.
+12. Without `--allowance`, or with `--allowance 40`, every day is exactly as it was before that option, apart from how the reason for a plot with no pass is worded.
 13. No request of mine is dropped in silence. If the day runs, it's given every request in the file that I named, as I spelled it. Otherwise I'm told what's wrong, and the exit code is 2.
 
 ## Other rules that a user would notice
