@@ -6,7 +6,29 @@ pub fn with_tool(scene: fn()) {
   scenarios.run(main, autostart: false, files: files, scene)
 }
 
-test "a whole day, in brief" with scenarios {
+const two_lines = "The iron holds\nthe line unread.\n"
+
+// Runs the command on a poem. If there are any lines of requests, it's given a file of them too.
+pub fn run_poem(arguments: Str, requests: [Str] = [], poem: Str = two_lines) -> CommandResult {
+  write_file("poem.txt", poem)
+  if requests.is_empty() { return run_command("{arguments} poem.txt") }
+  write_file("requests.txt", requests.join("\n") + "\n")
+  run_command("{arguments} poem.txt --requests requests.txt")
+}
+
+pub fn expect_brief_day(
+  arguments: Str,
+  requests: [Str] = [],
+  poem: Str = two_lines,
+  exit_code: Int,
+  stdout: Str,
+) {
+  with_tool(() => {
+    expect run_poem("--brief {arguments}", requests, poem) == CommandResult { exit_code, stdout }
+  })
+}
+
+test "--brief prints a line for each sweep, the tally and the poem" with scenarios {
   with_tool(() => {
     expect run_command("haiku -b --dawn 20 --peak 20 --every 720") == CommandResult {
       stdout: """
@@ -162,13 +184,6 @@ test "a flag may be repeated" with scenarios {
   })
 }
 
-fn expect_brief_day(arguments: Str, exit_code: Int, stdout: Str) {
-  with_tool(() => {
-    write_file("poem.txt", "The iron holds\nthe line unread.\n")
-    expect run_command("--brief poem.txt {arguments}") == CommandResult { exit_code, stdout }
-  })
-}
-
 test "a stopped controller sweeps once more at the closing dawn" with scenarios {
   usual = each("", "--seed 1 --allowance 40")
   expect_brief_day("--dawn 45 --peak 62 --every 500 {usual}", exit_code: 0, stdout: """
@@ -194,7 +209,7 @@ test "a stopped controller sweeps once more at the closing dawn" with scenarios 
     """)
 }
 
-test "a scheduled sweep at the closing dawn restarts it with 40 mA" with scenarios {
+test "a scheduled sweep at the closing dawn restarts the controller with 40 mA" with scenarios {
   expect_brief_day("--dawn 49 --peak 62 --every 240", exit_code: 0, stdout: """
     A poem of 32 bytes, 4,096 cores, and a test patch of 256 more.
     The attic is 49.0 °C at dawn, and will reach 62.0 °C.
@@ -219,7 +234,7 @@ test "a scheduled sweep at the closing dawn restarts it with 40 mA" with scenari
     """)
 }
 
-test "so does a last sweep" with scenarios {
+test "a last sweep restarts the controller with 40 mA" with scenarios {
   expect_brief_day("--dawn 50 --peak 62 --every 500", exit_code: 0, stdout: """
     A poem of 32 bytes, 4,096 cores, and a test patch of 256 more.
     The attic is 50.0 °C at dawn, and will reach 62.0 °C.
@@ -241,7 +256,7 @@ test "so does a last sweep" with scenarios {
     """)
 }
 
-test "the same 40 mA isn't enough 17 minutes sooner" with scenarios {
+test "40 mA doesn't restart the controller 17 minutes before the closing dawn" with scenarios {
   expect_brief_day("--dawn 54 --peak 100 --seed 7 --every 5000", exit_code: 0, stdout: """
     A poem of 32 bytes, 4,096 cores, and a test patch of 256 more.
     The attic is 54.0 °C at dawn, and will reach 100.0 °C.
@@ -294,7 +309,7 @@ test "a warm day with no stop has no last sweep" with scenarios {
     """)
 }
 
-test "nor has a day that restarted in the evening" with scenarios {
+test "a day that restarted in the evening has no last sweep" with scenarios {
   expect_brief_day("--dawn 18 --peak 62 --every 500", exit_code: 0, stdout: """
     A poem of 32 bytes, 4,096 cores, and a test patch of 256 more.
     The attic is 18.0 °C at dawn, and will reach 62.0 °C.
@@ -328,7 +343,7 @@ test "nor has a day that restarted in the evening" with scenarios {
     """)
 }
 
-test "nor has a day whose poem was never stored" with scenarios {
+test "a day whose poem was never stored has no last sweep" with scenarios {
   expect_brief_day("--dawn 56 --peak 56 --every 30", exit_code: 3, stdout: """
     A poem of 32 bytes, 4,096 cores, and a test patch of 256 more.
     The attic is 56.0 °C at dawn, and will reach 56.0 °C.
@@ -339,18 +354,6 @@ test "nor has a day whose poem was never stored" with scenarios {
     The poem was never stored: margin 30 mA is under the 40 mA safety allowance.
 
     """)
-}
-
-fn expect_requests(arguments: Str, lines: [Str], exit_code: Int, stdout: Str) {
-  with_tool(() => {
-    expect run_requests("--brief {arguments}", lines) == CommandResult { exit_code, stdout }
-  })
-}
-
-fn run_requests(arguments: Str, lines: [Str]) -> CommandResult {
-  write_file("poem.txt", "The iron holds\nthe line unread.\n")
-  write_file("requests.txt", lines.join("\n") + "\n")
-  run_command("poem.txt {arguments} --requests requests.txt")
 }
 
 test "requests are made in order of time, after any sweep" with scenarios {
@@ -364,7 +367,7 @@ test "requests are made in order of time, after any sweep" with scenarios {
     "06:00 read 0 1",
     `14:00 write 30 "/"`,
   ]
-  expect_requests("--dawn 18 --peak 22 --every 480", lines, exit_code: 0, stdout: """
+  expect_brief_day("--dawn 18 --peak 22 --every 480", lines, exit_code: 0, stdout: """
     A poem of 32 bytes, 4,096 cores, and a test patch of 256 more.
     The attic is 18.0 °C at dawn, and will reach 22.0 °C.
 
@@ -399,7 +402,7 @@ test "requests wait in order for the restart" with scenarios {
     `18:10 write 6 "sk"`,
     "19:00 read 0 14",
   ]
-  expect_requests("--dawn 18 --peak 62 --every 240", lines, exit_code: 0, stdout: """
+  expect_brief_day("--dawn 18 --peak 62 --every 240", lines, exit_code: 0, stdout: """
     A poem of 32 bytes, 4,096 cores, and a test patch of 256 more.
     The attic is 18.0 °C at dawn, and will reach 62.0 °C.
 
@@ -447,9 +450,9 @@ test "requests wait in order for the restart" with scenarios {
     """)
 }
 
-test "even for one at the closing dawn" with scenarios {
+test "requests wait all night for a restart at the closing dawn" with scenarios {
   lines = ["15:00 write 32 \"Still here.\\n\"\r", "05:59 read 24 20\r"]
-  expect_requests("--dawn 50 --peak 62 --every 500", lines, exit_code: 0, stdout: """
+  expect_brief_day("--dawn 50 --peak 62 --every 500", lines, exit_code: 0, stdout: """
     A poem of 32 bytes, 4,096 cores, and a test patch of 256 more.
     The attic is 50.0 °C at dawn, and will reach 62.0 °C.
 
@@ -478,7 +481,7 @@ test "even for one at the closing dawn" with scenarios {
 
 test "an untended day makes no request after its first wrong reading" with scenarios {
   lines = ["06:30 read 4 4", `06:45 write 4 "iron"`, `20:00 write 4 "ring"`]
-  expect_requests("--untended --seed 2", lines, exit_code: 1, stdout: """
+  expect_brief_day("--untended --seed 2", lines, exit_code: 1, stdout: """
     A poem of 32 bytes, 4,096 cores, and a test patch of 256 more.
     The attic is 18.0 °C at dawn, and will reach 62.0 °C.
 
@@ -497,7 +500,7 @@ test "an untended day makes no request after its first wrong reading" with scena
 
 test "no request is made if the poem is never stored" with scenarios {
   lines = [`06:00 write 4 "ring"`]
-  expect_requests("--dawn 56 --peak 56", lines, exit_code: 3, stdout: """
+  expect_brief_day("--dawn 56 --peak 56", lines, exit_code: 3, stdout: """
     A poem of 32 bytes, 4,096 cores, and a test patch of 256 more.
     The attic is 56.0 °C at dawn, and will reach 56.0 °C.
 
@@ -543,7 +546,7 @@ test "an empty poem can be written during the day, among the plots" with scenari
 
 test "a plot's own blank line is the only one before the tally" with scenarios {
   with_tool(() => {
-    result = run_requests("--peak 20 --every 1440", ["07:00 read 0 1"])
+    result = run_poem("--peak 20 --every 1440", ["07:00 read 0 1"])
     expect result.stdout.contains("350       400\n\n2 sweeps, ")
     expect result.stdout.contains("0 late.\nAt dawn, the poem reads as it was written:")
   })
@@ -552,18 +555,18 @@ test "a plot's own blank line is the only one before the tally" with scenarios {
 test "a faulty request exits with 2 and names its line, before anything is printed" with scenarios {
   filling = "07:00 write 32 \"{"x".repeat(480)}\""
   with_tool(() => {
-    expect run_requests("-b", [filling, "# The memory is full.", `08:00 write 511 "yz"`])
+    expect run_poem("-b", [filling, "# The memory is full.", `08:00 write 511 "yz"`])
       == CommandResult {
         exit_code: 2,
         stderr: "attic: line 3: the write goes past the memory's end, which is at 512\n",
       }
 
-    expect run_requests("-b", [`02:00 write 32 "more"`, "23:00 read 32 4"]) == CommandResult {
+    expect run_poem("-b", [`02:00 write 32 "more"`, "23:00 read 32 4"]) == CommandResult {
       exit_code: 2,
       stderr: "attic: line 2: the read goes past the poem's end, which by then is at 32\n",
     }
 
-    expect run_requests("--dawn 100 --peak 100", ["", "07:00 erase 0 1"]) == CommandResult {
+    expect run_poem("--dawn 100 --peak 100", ["", "07:00 erase 0 1"]) == CommandResult {
       exit_code: 2,
       stderr: "attic: line 2: expected read or write after the time\n",
     }
@@ -580,14 +583,14 @@ test "requests after a comment that ends in CR alone aren't lost in it" with sce
   })
 }
 
-test "a file may start with a byte order mark, and in a text it's three bytes" with scenarios {
+test "requests may start with a byte order mark, and in a text it's three bytes" with scenarios {
   lines = [
     "\u{feff}# My changes\r",
     "07:00 write 0 \"\u{feff}a\rb\"\r",
     "08:00 read 0 7\r",
     "09:00 write 0 \"Lovely\"\r",
   ]
-  expect_requests("--dawn 20 --peak 20 --every 1000 --seed 1 -b", lines, exit_code: 0, stdout: """
+  expect_brief_day("--dawn 20 --peak 20 --every 1000 --seed 1 -b", lines, exit_code: 0, stdout: """
     A poem of 32 bytes, 4,096 cores, and a test patch of 256 more.
     The attic is 20.0 °C at dawn, and will reach 20.0 °C.
 
@@ -607,7 +610,7 @@ test "a file may start with a byte order mark, and in a text it's three bytes" w
     """)
 }
 
-test "a leading mark moves no line number, and only one is ignored" with scenarios {
+test "a leading byte order mark moves no line number, and only one is ignored" with scenarios {
   bad_time = "expected a time from 00:00 to 23:59, and then a space"
   lone_cr = "lines have to end in LF or CR LF, but this comment goes on after a CR"
   (file, line, message) = each(
@@ -618,7 +621,7 @@ test "a leading mark moves no line number, and only one is ignored" with scenari
   )
 
   with_tool(() => {
-    expect run_requests("--brief", [file])
+    expect run_poem("--brief", [file])
       == CommandResult { exit_code: 2, stderr: "attic: line {line}: {message}\n" }
   })
 }
@@ -627,7 +630,7 @@ const ring_requests: [Str] = [`14:10 write 4 "ring"`, "15:00 read 0 14"]
 
 test "with an allowance of 30 mA, the usual afternoon brings no stop" with scenarios {
   arguments = "--dawn 18 --peak 62 --every 240 --seed 1 --allowance 30"
-  expect_requests(arguments, ring_requests, exit_code: 0, stdout: """
+  expect_brief_day(arguments, ring_requests, exit_code: 0, stdout: """
     A poem of 32 bytes, 4,096 cores, and a test patch of 256 more.
     The attic is 18.0 °C at dawn, and will reach 62.0 °C.
 
@@ -665,9 +668,9 @@ test "with an allowance of 30 mA, the usual afternoon brings no stop" with scena
     """)
 }
 
-test "the reasons give the allowance, and 10 mA more for a restart" with scenarios {
+test "a stop's reasons give the allowance, and 10 mA more for a restart" with scenarios {
   arguments = "--dawn 50 --peak 85 --every 240 --seed 1 --allowance 20"
-  expect_requests(arguments, ring_requests, exit_code: 0, stdout: """
+  expect_brief_day(arguments, ring_requests, exit_code: 0, stdout: """
     A poem of 32 bytes, 4,096 cores, and a test patch of 256 more.
     The attic is 50.0 °C at dawn, and will reach 85.0 °C.
 
@@ -704,9 +707,9 @@ test "the reasons give the allowance, and 10 mA more for a restart" with scenari
     """)
 }
 
-test "the allowance alone restarts it at the closing dawn" with scenarios {
+test "a chosen allowance is enough for a restart at the closing dawn" with scenarios {
   arguments = "--dawn 32 --peak 45 --every 500 --seed 1 --allowance 60"
-  expect_requests(arguments, ring_requests, exit_code: 0, stdout: """
+  expect_brief_day(arguments, ring_requests, exit_code: 0, stdout: """
     A poem of 32 bytes, 4,096 cores, and a test patch of 256 more.
     The attic is 32.0 °C at dawn, and will reach 45.0 °C.
 
@@ -777,9 +780,10 @@ test "a dawn at which only currents under 90 mA work names those that were swept
     """)
 }
 
-test "so do a hot afternoon's sweeps, and a request that waits through it" with scenarios {
+test "a blank plot's reason names the swept currents, and a waiting request repeats it"
+    with scenarios {
   arguments = "--dawn 54 --peak 100 --every 5000 --seed 1"
-  expect_requests(arguments, [`15:00 write 0 "A"`], exit_code: 0, stdout: """
+  expect_brief_day(arguments, [`15:00 write 0 "A"`], exit_code: 0, stdout: """
     A poem of 32 bytes, 4,096 cores, and a test patch of 256 more.
     The attic is 54.0 °C at dawn, and will reach 100.0 °C.
 
