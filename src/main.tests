@@ -1,4 +1,5 @@
-// These tests run the real main on a simulated machine.
+// These tests run the real main on a simulated machine. Those in transcripts/ and
+// against_plain_day.tests use the same helpers, to check all that a day prints.
 import server/scenarios { CommandResult, run_command, write_file }
 
 pub fn with_tool(scene: fn()) {
@@ -28,89 +29,13 @@ pub fn expect_brief_day(
   })
 }
 
-test "--brief prints a line for each sweep, the tally and the poem" with scenarios {
+// The command line
+
+test "--help lists the allowance" with scenarios {
   with_tool(() => {
-    expect run_command("haiku -b --dawn 20 --peak 20 --every 720") == CommandResult {
-      stdout: """
-        A poem of 30 bytes, 4,096 cores, and a test patch of 256 more.
-        The attic is 20.0 °C at dawn, and will reach 20.0 °C.
-
-        06:00  20.0 °C  driving at row 290 mA, column 290 mA, margin 70 mA
-        18:00  20.0 °C  driving at row 290 mA, column 290 mA, margin 70 mA
-        06:00  20.0 °C  driving at row 290 mA, column 290 mA, margin 70 mA
-
-        3 sweeps, 1,441 readings of the poem, 0 skipped while stopped.
-        At dawn, the poem reads as it was written:
-
-            warm slates
-            the iron remembers
-
-        """,
-    }
-  })
-}
-
-test "each sweep has a plot, and an empty poem is a poem" with scenarios {
-  with_tool(() => {
-    result = run_command("empty --peak 20 --every 720")
-    expect result.exit_code == 0 and result.stdout.count("  column mA\n") == 3
-    expect result.stdout.starts_with("A poem of 0 bytes, ")
-    expect result.stdout.ends_with("the poem reads as it was written:\n\n")
-  })
-}
-
-test "a poem's last blank lines are printed too" with scenarios {
-  with_tool(() => {
-    write_file("verse", "slates \n\n\n")
-    expect run_command("verse -b --peak 20 --every 1440").stdout.ends_with("\n    slates \n\n\n")
-  })
-}
-
-test "a poem needn't be text, and none of its bytes is dropped" with scenarios {
-  with_tool(() => {
-    write_file("bytes", concat([" a", [0, 0xff], "b\r\n"]))
-    result = run_command("bytes -b --peak 20 --every 1440")
-    expect result.exit_code == 0 and result.stdout.starts_with("A poem of 7 bytes, ")
-    expect result.stdout.ends_with("as it was written:\n\n     a��b\n")
-  })
-}
-
-test "the seed chooses the cores" with scenarios {
-  // With no warming the clouds change nothing, so only the cores can tell these days apart.
-  with_tool(() => {
-    still_day = "-b --dawn 56 --peak 56 --every 720"
-    expect run_command("{still_day} --seed 1").exit_code == 3
-    expect run_command("{still_day} --seed 3").exit_code == 0
-  })
-}
-
-test "a dawn that's too hot exits with 3, and says why" with scenarios {
-  with_tool(() => {
-    result = run_command("--dawn 100 --peak 100")
-    expect result.exit_code == 3
-    expect result.stdout.ends_with(
-      "never stored: no pair of currents from 90 to 400 mA works on the test patch.\n"
+    expect run_command("--help").stdout.contains(
+      "--allowance MA   the least margin to drive with: 10, 20, 30, 40, 50 or 60 (40 by default)\n"
     )
-  })
-}
-
-test "a stop that lasts all night ends at the closing dawn, and exits with 0" with scenarios {
-  arguments = each("--dawn 50 --peak 62", "--dawn 57 --peak 62 --every 721")
-  with_tool(() => {
-    result = run_command("haiku --brief {arguments}")
-    expect result.exit_code == 0 and result.stdout.count("RESTARTED") == 1
-    expect result.stdout.ends_with("written:\n\n    warm slates\n    the iron remembers\n")
-  })
-}
-
-// No command line ends a day this way, since the closing dawn is never warmer than the first.
-expect exit_code(:out_of_reach(:nothing_passes)) == 3
-
-test "if the heat never changes, tending makes no difference" with scenarios {
-  degrees = each(20, 70, 100)
-  with_tool(() => {
-    still_day = "haiku --dawn {degrees} --peak {degrees}"
-    expect run_command("{still_day} --untended") == run_command("{still_day} --every 2000")
   })
 }
 
@@ -163,13 +88,24 @@ test "a flag may be repeated" with scenarios {
   })
 }
 
-test "a plot's own blank line is the only one before the tally" with scenarios {
+test "the seed chooses the cores" with scenarios {
+  // With no warming the clouds change nothing, so only the cores can tell these days apart.
   with_tool(() => {
-    result = run_poem("--peak 20 --every 1440", ["07:00 read 0 1"])
-    expect result.stdout.contains("350       400\n\n2 sweeps, ")
-    expect result.stdout.contains("0 late.\nAt dawn, the poem reads as it was written:")
+    still_day = "-b --dawn 56 --peak 56 --every 720"
+    expect run_command("{still_day} --seed 1").exit_code == 3
+    expect run_command("{still_day} --seed 3").exit_code == 0
   })
 }
+
+test "if the heat never changes, tending makes no difference" with scenarios {
+  degrees = each(20, 70, 100)
+  with_tool(() => {
+    still_day = "haiku --dawn {degrees} --peak {degrees}"
+    expect run_command("{still_day} --untended") == run_command("{still_day} --every 2000")
+  })
+}
+
+// The file of requests
 
 test "a faulty request exits with 2 and names its line, before anything is printed" with scenarios {
   filling = "07:00 write 32 \"{"x".repeat(480)}\""
@@ -218,10 +154,83 @@ test "a leading byte order mark moves no line number, and only one is ignored" w
   })
 }
 
-test "--help lists the allowance" with scenarios {
+// The layout of what's printed
+
+test "--brief prints a line for each sweep, the tally and the poem" with scenarios {
   with_tool(() => {
-    expect run_command("--help").stdout.contains(
-      "--allowance MA   the least margin to drive with: 10, 20, 30, 40, 50 or 60 (40 by default)\n"
+    expect run_command("haiku -b --dawn 20 --peak 20 --every 720") == CommandResult {
+      stdout: """
+        A poem of 30 bytes, 4,096 cores, and a test patch of 256 more.
+        The attic is 20.0 °C at dawn, and will reach 20.0 °C.
+
+        06:00  20.0 °C  driving at row 290 mA, column 290 mA, margin 70 mA
+        18:00  20.0 °C  driving at row 290 mA, column 290 mA, margin 70 mA
+        06:00  20.0 °C  driving at row 290 mA, column 290 mA, margin 70 mA
+
+        3 sweeps, 1,441 readings of the poem, 0 skipped while stopped.
+        At dawn, the poem reads as it was written:
+
+            warm slates
+            the iron remembers
+
+        """,
+    }
+  })
+}
+
+test "each sweep has a plot, and an empty poem is a poem" with scenarios {
+  with_tool(() => {
+    result = run_command("empty --peak 20 --every 720")
+    expect result.exit_code == 0 and result.stdout.count("  column mA\n") == 3
+    expect result.stdout.starts_with("A poem of 0 bytes, ")
+    expect result.stdout.ends_with("the poem reads as it was written:\n\n")
+  })
+}
+
+test "a plot's own blank line is the only one before the tally" with scenarios {
+  with_tool(() => {
+    result = run_poem("--peak 20 --every 1440", ["07:00 read 0 1"])
+    expect result.stdout.contains("350       400\n\n2 sweeps, ")
+    expect result.stdout.contains("0 late.\nAt dawn, the poem reads as it was written:")
+  })
+}
+
+test "a poem's last blank lines are printed too" with scenarios {
+  with_tool(() => {
+    write_file("verse", "slates \n\n\n")
+    expect run_command("verse -b --peak 20 --every 1440").stdout.ends_with("\n    slates \n\n\n")
+  })
+}
+
+test "a poem needn't be text, and none of its bytes is dropped" with scenarios {
+  with_tool(() => {
+    write_file("bytes", concat([" a", [0, 0xff], "b\r\n"]))
+    result = run_command("bytes -b --peak 20 --every 1440")
+    expect result.exit_code == 0 and result.stdout.starts_with("A poem of 7 bytes, ")
+    expect result.stdout.ends_with("as it was written:\n\n     a��b\n")
+  })
+}
+
+// The exit codes of a day
+
+test "a dawn that's too hot exits with 3, and says why" with scenarios {
+  with_tool(() => {
+    result = run_command("--dawn 100 --peak 100")
+    expect result.exit_code == 3
+    expect result.stdout.ends_with(
+      "never stored: no pair of currents from 90 to 400 mA works on the test patch.\n"
     )
   })
 }
+
+test "a stop that lasts all night ends at the closing dawn, and exits with 0" with scenarios {
+  arguments = each("--dawn 50 --peak 62", "--dawn 57 --peak 62 --every 721")
+  with_tool(() => {
+    result = run_command("haiku --brief {arguments}")
+    expect result.exit_code == 0 and result.stdout.count("RESTARTED") == 1
+    expect result.stdout.ends_with("written:\n\n    warm slates\n    the iron remembers\n")
+  })
+}
+
+// No command line ends a day this way, since the closing dawn is never warmer than the first.
+expect exit_code(:out_of_reach(:nothing_passes)) == 3
