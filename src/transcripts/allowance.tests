@@ -124,3 +124,30 @@ test "a chosen allowance is enough for a restart at the closing dawn" with scena
 
     """)
 }
+
+test "driving with 10 mA brings a sweep after 2.5 °C of warming, and a stop doesn't"
+    with scenarios {
+  arguments = "--dawn 76 --peak 92 --every 5000 --seed 1 --allowance 10"
+  expect_brief_day(arguments, exit_code: 0, stdout: """
+    A poem of 32 bytes, 4,096 cores, and a test patch of 256 more.
+    The attic is 76.0 °C at dawn, and will reach 92.0 °C.
+
+    06:00  76.0 °C  driving at row 120 mA, column 120 mA, margin 10 mA
+    08:01  78.5 °C  retuned to row 110 mA, column 110 mA, margin 10 mA (early sweep)
+    08:55  81.0 °C  driving at row 110 mA, column 110 mA, margin 10 mA (early sweep)
+    09:58  83.5 °C  retuned to row 100 mA, column 100 mA, margin 10 mA (early sweep)
+    11:08  86.0 °C  STOPPED: margin 0 mA is under the 10 mA safety allowance (early sweep)
+    13:47  91.0 °C  still stopped: no pair of currents from 90 to 400 mA works on the test patch (early sweep)
+    18:43  86.0 °C  still stopped: margin 0 mA is under the 10 mA safety allowance (early sweep)
+    21:34  81.0 °C  still stopped: margin 10 mA is under the 20 mA needed to restart (early sweep)
+    05:19  76.0 °C  still stopped: margin 10 mA is under the 20 mA needed to restart (early sweep)
+    06:00  76.0 °C  RESTARTED at row 120 mA, column 120 mA, margin 10 mA (last sweep)
+
+    10 sweeps, 309 readings of the poem, 1,132 skipped while stopped.
+    At dawn, the poem reads as it was written:
+
+        The iron holds
+        the line unread.
+
+    """)
+}

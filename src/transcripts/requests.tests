@@ -1,5 +1,5 @@
 // What the command prints on tended days with requests.
-import server/scenarios { run_command, write_file }
+import server/scenarios { CommandResult, run_command, write_file }
 import ../main { expect_brief_day, with_tool }
 
 test "requests are made in order of time, after any sweep" with scenarios {
@@ -194,6 +194,89 @@ test "requests may start with a byte order mark, and in a text it's three bytes"
 
         Lovelyon holds
         the line unread.
+
+    """)
+}
+
+test "requests read and revise the built-in poem" with scenarios {
+  with_tool(() => {
+    write_file("requests.txt", "09:15 read 9 5\n14:10 write 9 \"Rings\"\n")
+    expect run_command("--brief --peak 22 --every 720 --requests requests.txt") == CommandResult {
+      stdout: """
+        A poem of 433 bytes, 4,096 cores, and a test patch of 256 more.
+        The attic is 18.0 °C at dawn, and will reach 22.0 °C.
+
+        06:00  18.0 °C  driving at row 300 mA, column 300 mA, margin 80 mA
+        09:15  19.4 °C  read 5 bytes at 9: "Cores"
+        14:10  21.8 °C  wrote 5 bytes at 9, 8 cores flipped
+        18:00  21.0 °C  retuned to row 290 mA, column 290 mA, margin 70 mA
+        06:00  18.0 °C  retuned to row 300 mA, column 300 mA, margin 80 mA
+
+        3 sweeps, 1,441 readings of the poem, 0 skipped while stopped.
+        2 of 2 requests carried out, 0 late.
+        At dawn, the poem reads as it was revised:
+
+            What the Rings Keep
+
+            All winter, by a lamp, I strung
+            four thousand rings, and one by one
+            I taught each ring a single thing:
+            which way to lean, and how to cling.
+
+            Now summer climbs the attic stair,
+            and dust hangs golden in the air.
+            To read a word, I wipe it clear,
+            then write it back, and it's still here.
+
+            So ask more softly as it warms,
+            and at the worst, don't ask at all.
+            The iron holds the line unread
+            until the cool of evenfall.
+
+        """,
+    }
+  })
+}
+
+test "a write and a read may cross from one mat into the next" with scenarios {
+  arguments = "--dawn 20 --peak 20 --every 1440 --seed 1 --allowance 40"
+  lines = [`07:00 write 510 "RING\n"`, "08:00 read 508 7"]
+  start = "iron".repeat(127)
+  expect_brief_day(arguments, lines, poem: "{start}iron\n", exit_code: 0, stdout: """
+    A poem of 513 bytes, 8,192 cores, and a test patch of 256 more.
+    The attic is 20.0 °C at dawn, and will reach 20.0 °C.
+
+    06:00  20.0 °C  driving at row 290 mA, column 290 mA, margin 70 mA
+    07:00  20.0 °C  wrote 5 bytes at 510, 17 cores flipped
+    08:00  20.0 °C  read 7 bytes at 508: "irRING\\n"
+    06:00  20.0 °C  driving at row 290 mA, column 290 mA, margin 70 mA
+
+    2 sweeps, 1,441 readings of the poem, 0 skipped while stopped.
+    2 of 2 requests carried out, 0 late.
+    At dawn, the poem reads as it was revised:
+
+        {start}irRING
+
+    """)
+}
+
+test "a file with no requests is tallied, and leaves any poem as it was written" with scenarios {
+  arguments = "--dawn 20 --peak 20 --every 1440 --seed 1 --allowance 40"
+  poem = "\u{feff}The\tiron\r\n\r\n\u{1b}[2Jholds"
+  expect_brief_day(arguments, ["# Nothing today."], poem, exit_code: 0, stdout: """
+    A poem of 24 bytes, 4,096 cores, and a test patch of 256 more.
+    The attic is 20.0 °C at dawn, and will reach 20.0 °C.
+
+    06:00  20.0 °C  driving at row 290 mA, column 290 mA, margin 70 mA
+    06:00  20.0 °C  driving at row 290 mA, column 290 mA, margin 70 mA
+
+    2 sweeps, 1,441 readings of the poem, 0 skipped while stopped.
+    0 of 0 requests carried out, 0 late.
+    At dawn, the poem reads as it was written:
+
+        The    iron
+
+        �[2Jholds
 
     """)
 }

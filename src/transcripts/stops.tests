@@ -1,6 +1,6 @@
 // All that the command prints on days when the controller stops, restarts or refuses the poem.
-import server/scenarios
-import ../main { expect_brief_day }
+import server/scenarios { CommandResult }
+import ../main { expect_brief_day, run_poem, with_tool }
 
 test "a day whose poem was never stored has no last sweep" with scenarios {
   expect_brief_day("--dawn 56 --peak 56 --every 30", exit_code: 3, stdout: """
@@ -13,6 +13,60 @@ test "a day whose poem was never stored has no last sweep" with scenarios {
     The poem was never stored: margin 30 mA is under the 40 mA safety allowance.
 
     """)
+}
+
+test "a refused dawn's plot shows its widest square, and no chosen currents" with scenarios {
+  with_tool(() => {
+    expect run_poem("--dawn 56 --peak 56") == CommandResult {
+      exit_code: 3,
+      stdout: """
+        A poem of 32 bytes, 4,096 cores, and a test patch of 256 more.
+        The attic is 56.0 °C at dawn, and will reach 56.0 °C.
+        Plots:  . fails   * passes   # passes, within the margin   @ the chosen currents
+
+        06:00  56.0 °C  STOPPED: margin 30 mA is under the 40 mA safety allowance
+          column mA
+            400 + . . . . . . . . . . . . . . . . . . . . . . . . . . . . . . . .
+                | . . . . . . . . . . . . . . . . . . . . . . . . . . . . . . . .
+                | . . . . . . . . . . . . . . . . . . . . . . . . . . . . . . . .
+                | . . . . . . . . . . . . . . . . . . . . . . . . . . . . . . . .
+                | . . . . . . . . . . . . . . . . . . . . . . . . . . . . . . . .
+            350 + . . . . . . . . . . . . . . . . . . . . . . . . . . . . . . . .
+                | . . . . . . . . . . . . . . . . . . . . . . . . . . . . . . . .
+                | . . . . . . . . . . . . . . . . . . . . . . . . . . . . . . . .
+                | . . . . . . . . . . . . . . . . . . . . . . . . . . . . . . . .
+                | . . . . . . . . . . . . . . . . . . . . . . . . . . . . . . . .
+            300 + . . . . . . . . . . . . . . . . . . . . . . . . . . . . . . . .
+                | . . . . . . . . . . . . . . . . . . . . . . . . . . . . . . . .
+                | . . . . . . . . . . . . . . . . . . . . . . . . . . . . . . . .
+                | . . . . . . . . . . . . . . . . . . . . . . . . . . . . . . . .
+                | . . . . . . . . . . . . . . . . . . . . . . . . . . . . . . . .
+            250 + . . . . . . . . . . . . . . . . . . . . . . . . . . . . . . . .
+                | . . . . . . . . . . . . . . . . . . . . . . . . . . . . . . . .
+                | . . . . . . . . . . . . . . . . . . . . . . . . . . . . . . . .
+                | * * * * * * * * * * * * * * . . . . . . . . . . . . . . . . . .
+                | * * * * * * # # # # # # # * . . . . . . . . . . . . . . . . . .
+            200 + * * * * * * # # # # # # # * . . . . . . . . . . . . . . . . . .
+                | . * * * * * # # # # # # # * . . . . . . . . . . . . . . . . . .
+                | . . * * * * # # # # # # # * . . . . . . . . . . . . . . . . . .
+                | . . . * * * # # # # # # # * . . . . . . . . . . . . . . . . . .
+                | . . . . * * # # # # # # # * . . . . . . . . . . . . . . . . . .
+            150 + . . . . . * # # # # # # # * . . . . . . . . . . . . . . . . . .
+                | . . . . . . * * * * * * * * . . . . . . . . . . . . . . . . . .
+                | . . . . . . . * * * * * * * . . . . . . . . . . . . . . . . . .
+                | . . . . . . . . * * * * * * . . . . . . . . . . . . . . . . . .
+                | . . . . . . . . . * * * * * . . . . . . . . . . . . . . . . . .
+            100 + . . . . . . . . . . * * * * . . . . . . . . . . . . . . . . . .
+                | . . . . . . . . . . . * * * . . . . . . . . . . . . . . . . . .
+                +---+---------+---------+---------+---------+---------+---------+
+          row mA   100       150       200       250       300       350       400
+
+        1 sweep, 0 readings of the poem, 0 skipped while stopped.
+        The poem was never stored: margin 30 mA is under the 40 mA safety allowance.
+
+        """,
+    }
+  })
 }
 
 test "a dawn at which only currents under 90 mA work names those that were swept" with scenarios {

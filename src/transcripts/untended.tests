@@ -58,3 +58,25 @@ test "an untended day makes no request after its first wrong reading" with scena
 
     """)
 }
+
+test "an untended read can be wrong on a day that ends intact" with scenarios {
+  zeros = `"\x00\x00\x00\x00"`
+  lines = ["06:00 write 0 {zeros}", `15:00 write 0 "A"`, "15:00 read 0 4", "15:00 write 0 {zeros}"]
+  expect_brief_day("--untended", lines, poem: "", exit_code: 0, stdout: """
+    A poem of 0 bytes, 4,096 cores, and a test patch of 256 more.
+    The attic is 18.0 °C at dawn, and will reach 62.0 °C.
+
+    06:00  18.0 °C  driving at row 300 mA, column 300 mA, margin 80 mA
+    06:00  18.0 °C  wrote 4 bytes at 0, 0 cores flipped
+    15:00  62.0 °C  wrote 1 byte at 0, 126 cores flipped
+    15:00  62.0 °C  read 4 bytes at 0: "\\xff\\xff\\xff\\xff"
+    15:00  62.0 °C  wrote 4 bytes at 0, 2,080 cores flipped
+
+    1 sweep, 1,441 readings of the poem, 0 skipped while stopped.
+    4 of 4 requests carried out, 0 late.
+    At dawn, the poem reads as it was revised:
+
+        ����
+
+    """)
+}
