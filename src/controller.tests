@@ -1,10 +1,12 @@
+import ./shmoo { shmoo_where }
+
 const line = "dust in a bar of light"
 
-// A controller that has stored the line at 20 °C, and sweeps every half hour.
-fn loaded(allowance: Allowance = 40) -> Controller {
-  var controller = Controller(loom.weave(1, line.size), 30, allowance)
+// A controller that has stored a poem at 20 °C, and sweeps every half hour.
+pub fn loaded(poem: Str, allowance: Allowance = 40) -> Controller {
+  var controller = Controller(loom.weave(1, poem.size), 30, allowance)
   _ = controller.tick(0, 200)
-  controller.write(0, line)
+  controller.write(0, poem)
   controller
 }
 
@@ -19,7 +21,7 @@ test "nothing is driven before the first sweep" {
 }
 
 test "it sweeps on schedule, and early once the temperature has moved 5 °C either way" {
-  var controller = loaded()
+  var controller = loaded(line)
   expect controller.tick(1, 249) is none
   expect controller.tick(2, 151) is none
   expect controller.tick(3, 250)?.cause == :drift
@@ -49,7 +51,7 @@ test "with any more, or during a stop, it takes 5 °C whatever the allowance" {
 }
 
 test "the currents fall as the attic warms" {
-  var controller = loaded()
+  var controller = loaded(line)
   expect row_current(controller) == 290
   _ = controller.tick(30, 450)
   expect row_current(controller) == 220
@@ -57,7 +59,7 @@ test "the currents fall as the attic warms" {
 }
 
 test "it stops in the heat, says why, and starts again with the poem intact" {
-  var controller = loaded()
+  var controller = loaded(line)
   _ = controller.tick(1, 650)
   expect controller.read(0, 1) fails :too_narrow(Middle { reach: 3, .. }, 40)
   _ = controller.tick(2, 1000)
@@ -67,9 +69,7 @@ test "it stops in the heat, says why, and starts again with the poem intact" {
 }
 
 fn square_of_passes(side: Int) -> Shmoo {
-  var points = [false; 32 * 32]
-  for point in 0..points.size { points[point] = point / 32 < side and point % 32 < side }
-  Shmoo { points }
+  shmoo_where((row, column) => row < side and column < side)
 }
 
 test "a margin of exactly the allowance is enough, and the next one down isn't" {
@@ -84,7 +84,7 @@ test "a margin of exactly the allowance is enough, and the next one down isn't" 
 }
 
 test "after a stop, the allowance alone isn't enough to start again" {
-  var controller = loaded()
+  var controller = loaded(line)
   expect controller.tick(30, 555)?.after is some(:driving(Middle { reach: 4, .. }))
   expect controller.tick(60, 560)?.after is some(:stopped(:too_narrow(Middle { reach: 3, .. }, 40)))
   expect controller.tick(90, 570)?.after is some(:stopped(:too_narrow(Middle { reach: 4, .. }, 40)))
@@ -145,7 +145,7 @@ test "the allowance restarts it at the closing dawn, and not a minute before" {
 }
 
 test "with less than the allowance, it stays stopped even at the closing dawn" {
-  var controller = loaded()
+  var controller = loaded(line)
   _ = controller.tick(1, 1000)
   _ = controller.tick(1440, 650)
   expect controller.read(0, 1) fails :too_narrow(Middle { reach: 3, .. }, 40)
@@ -155,7 +155,7 @@ type Address = Int where 0 <= it < line.size
 type Step = jump(Temperature) | creep(i8) | put(Address, u8)
 
 test "no weather and no write loses a byte" (steps: [Step; 12], allowance: Allowance) {
-  var controller = loaded(allowance), model = copy line.bytes
+  var controller = loaded(line, allowance), model = copy line.bytes
   for index, step in steps {
     match step {
       :jump(temperature) => _ = controller.tick(index + 1, temperature)

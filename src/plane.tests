@@ -4,6 +4,12 @@ fn ones(plane: Plane) -> List<Int> {
 
 fn even_plane(cores: Size) -> Plane { Plane(List.filled(cores, Grade(400))) }
 
+// The thresholds run from 370 to 430 mA at 20 °C. So each half current has to be under 370 mA, and
+// the two have to reach 430 mA.
+pub fn mixed_plane(cores: Size) -> Plane {
+  Plane(List.filled_by(cores, core => Grade(370 + core * 37 % 61)))
+}
+
 test "a threshold falls by 4 mA a degree, and never to nothing" {
   expect threshold(400, 200) == 400
   expect threshold(400, 450) == 300

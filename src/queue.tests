@@ -1,15 +1,7 @@
-import ./loom
+import ./controller { loaded }
 import ./plane { Temperature }
 
 const verse = "The iron"
-
-// A controller that has stored the verse at 20 °C.
-fn loaded() -> Controller {
-  var tender = Controller(loom.weave(1, verse.size), 30)
-  _ = tender.tick(0, 200)
-  tender.write(0, verse)
-  tender
-}
 
 // Names each request by its line.
 fn describe(event: Event) -> Text {
@@ -36,7 +28,7 @@ fn Queue.serve_at(edit self, edit tender: Controller, temperatures: [Temperature
 
 test "each request is carried out in its minute, and a write may lengthen the poem" {
   asked = requests.parse("06:00 read 4 4\n06:02 write 7 \"ny\"\n06:02 read 4 5\n07:00 read 0 1")
-  var tender = loaded(), queue = Queue(verse, asked, proof_only(512))
+  var tender = loaded(verse), queue = Queue(verse, asked, proof_only(512))
   expect queue.serve_at(edit tender, [200, 200, 200, 200])
     == ["1 gave iron", "", "2 flipped 5, 3 gave irony", ""]
   expect queue.progress == Progress { done: 3, is_revised: true }
@@ -45,7 +37,7 @@ test "each request is carried out in its minute, and a write may lengthen the po
 
 test "requests say once that they wait, and go ahead of the restart's own" {
   asked = requests.parse("06:01 read 4 4\n06:01 write 4 \"ring\"\n06:03 read 4 4\n06:04 read 0 8")
-  var tender = loaded(), queue = Queue(verse, asked, proof_only(512))
+  var tender = loaded(verse), queue = Queue(verse, asked, proof_only(512))
   expect queue.serve_at(edit tender, [200, 700, 700, 700, 200]) == [
     "",
     "1 waits, 2 waits",
@@ -59,14 +51,14 @@ test "requests say once that they wait, and go ahead of the restart's own" {
 
 test "a write that's still waiting hasn't revised the poem" {
   asked = requests.parse("06:00 read 0 1\n06:01 write 4 \"ring\"")
-  var tender = loaded(), queue = Queue(verse, asked, proof_only(512))
+  var tender = loaded(verse), queue = Queue(verse, asked, proof_only(512))
   expect queue.serve_at(edit tender, [200, 700]) == ["1 gave T", "2 waits"]
   expect queue.progress == Progress { done: 1 } and queue.poem == verse.bytes
 }
 
 test "the answers come from the cores, and not from the poem that they should hold" {
   asked = requests.parse("06:00 read 4 4\n06:00 write 4 \"ring\"")
-  var tender = loaded(), queue = Queue(verse, asked, proof_only(512))
+  var tender = loaded(verse), queue = Queue(verse, asked, proof_only(512))
   tender.write(4, "ring")
   expect queue.serve_at(edit tender, [200]) == ["1 gave ring, 2 flipped 0"]
 }

@@ -1,6 +1,7 @@
 import ./controller { Allowance, Controller }
 import ./loom
 import ./plane { Plane, threshold }
+import ./shmoo { shmoo_where }
 
 // The sweeps of a controller that meets these temperatures, one each half hour.
 fn sweeps_at(temperatures: [Temperature]) -> List<Sweep> {
@@ -97,15 +98,9 @@ test "a last sweep that finds less than the allowance says why, and so does the 
 
 test "a plot has the row current across, and the column current up" {
   // Rows of 100 to 180 mA pass with columns of 310 to 400 mA.
-  var points = [false; 32 * 32]
-  for point in 0..points.size { points[point] = 1 <= point / 32 <= 9 and point % 32 >= 22 }
+  passes = shmoo_where((row, column) => 1 <= row <= 9 and column >= 22)
   middle = Middle { setting: Setting { row: 5, column: 26 }, reach: 4 }
-  sweep = Sweep {
-    cause: :drift,
-    shmoo: shmoo.Shmoo { points },
-    before: :driving(middle),
-    after: :driving(middle),
-  }
+  sweep = Sweep { cause: :drift, shmoo: passes, before: :driving(middle), after: :driving(middle) }
 
   text = plot(sweep)
   lines = text.lines()

@@ -1,5 +1,12 @@
 import ./plane { Grade, Temperature }
 
+// A plot that passes wherever this says so of the row's level and the column's.
+pub fn shmoo_where(passes: fn(Int, Int) -> Bool) -> Shmoo {
+  var points = [false; levels * levels]
+  for point in 0..points.size { points[point] = passes(point / levels, point % levels) }
+  Shmoo { points }
+}
+
 // The softest and the hardest core are the only ones of their grades.
 fn patch_with(softest_at: Size, hardest_at: Size) -> Plane {
   var grades = List.filled(patch_cores, Grade(400))

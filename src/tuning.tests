@@ -1,8 +1,4 @@
-fn shmoo_where(passes: fn(Int, Int) -> Bool) -> Shmoo {
-  var points = [false; levels * levels]
-  for point in 0..points.size { points[point] = passes(point / levels, point % levels) }
-  Shmoo { points }
-}
+import ./shmoo { shmoo_where }
 
 fn middle_at(row: Level, column: Level, reach: Level) -> Middle {
   Middle { setting: Setting { row, column }, reach }
