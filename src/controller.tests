@@ -20,7 +20,7 @@ test "nothing is driven before the first sweep" {
   expect controller.read(0, 1) fails :not_swept
 }
 
-test "it sweeps on schedule, and early once the temperature has moved 5 °C either way" {
+test "a sweep comes on schedule, and early once the temperature has moved 5 °C either way" {
   var controller = loaded(line)
   expect controller.tick(1, 249) is none
   expect controller.tick(2, 151) is none
@@ -30,7 +30,7 @@ test "it sweeps on schedule, and early once the temperature has moved 5 °C eith
   expect controller.tick(30, 200)?.cause == :schedule
 }
 
-test "with a margin of 10 mA, it also sweeps once the attic has warmed by 2.5 °C" {
+test "with a margin of 10 mA, a sweep also comes once the attic has warmed by 2.5 °C" {
   var controller = Controller(loom.weave(1, 0), 30, 10)
   expect controller.tick(0, 820)?.after is some(:driving(Middle { reach: 1, .. }))
   expect controller.tick(1, 844) is none
@@ -38,7 +38,7 @@ test "with a margin of 10 mA, it also sweeps once the attic has warmed by 2.5 °
   expect controller.tick(3, 845)?.cause == :drift
 }
 
-test "with any more, or during a stop, it takes 5 °C whatever the allowance" {
+test "with over 10 mA of margin, or during a stop, an early sweep takes 5 °C of warming" {
   (allowance, start, reach) =
     each((Allowance(10), Temperature(740), 2), (20, 740, 2), (20, 820, 1), (10, 890, 0))
 
@@ -58,7 +58,7 @@ test "the currents fall as the attic warms" {
   expect controller.read(0, line.size) == line.bytes
 }
 
-test "it stops in the heat, says why, and starts again with the poem intact" {
+test "the controller stops in the heat, says why, and starts again with the poem intact" {
   var controller = loaded(line)
   _ = controller.tick(1, 650)
   expect controller.read(0, 1) fails :too_narrow(Middle { reach: 3, .. }, 40)
@@ -97,7 +97,7 @@ fn worst_weave() -> Weave {
   Weave { store: Plane(grades), patch: Plane(grades) }
 }
 
-test "the worst cores stop it at 55 °C, and it restarts just below 45 °C" {
+test "the worst cores stop the controller at 55 °C, and let it restart just below 45 °C" {
   var controller = Controller(worst_weave(), 1)
   expect controller.tick(0, 549)?.after is some(:driving(_))
   expect controller.tick(1, 550)?.after is some(:stopped(_))
@@ -105,7 +105,7 @@ test "the worst cores stop it at 55 °C, and it restarts just below 45 °C" {
   expect controller.tick(3, 449)?.after is some(:driving(_))
 }
 
-test "each 10 mA of allowance moves both of those by 10 °C" {
+test "each 10 mA of allowance moves the worst cores' stop and restart by 10 °C" {
   (allowance, hot) =
     each((Allowance(10), Temperature(850)), (20, 750), (30, 650), (50, 450), (60, 350))
   var controller = Controller(worst_weave(), 1, allowance)
@@ -136,7 +136,7 @@ test "a controller that's driving makes no last sweep" {
   expect controller.tick(1440, 200) is none
 }
 
-test "the allowance restarts it at the closing dawn, and not a minute before" {
+test "the allowance restarts the controller at the closing dawn, and not a minute before" {
   var controller = Controller(loom.weave(1, 0), each(1, 1439))
   expect controller.tick(0, 650)?.after is some(:stopped(_))
   expect controller.tick(1439, 570)?.after
@@ -144,7 +144,7 @@ test "the allowance restarts it at the closing dawn, and not a minute before" {
   expect controller.tick(1440, 570)?.after is some(:driving(Middle { reach: 4, .. }))
 }
 
-test "with less than the allowance, it stays stopped even at the closing dawn" {
+test "with less than the allowance, the controller stays stopped even at the closing dawn" {
   var controller = loaded(line)
   _ = controller.tick(1, 1000)
   _ = controller.tick(1440, 650)

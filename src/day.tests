@@ -27,7 +27,7 @@ test "the thermometer alone is enough to save the poem" {
   expect run_day(0, 1000, Int.max_value(), seed: each(1, 2)).ending == :intact(copy verse.bytes)
 }
 
-test "it still is with the least allowance, whose margin wouldn't last for 5 °C" {
+test "the thermometer saves the poem with the least allowance, which wouldn't last for 5 °C" {
   poem = List.filled(512, u8(0b0101_0101))
   seed = each(1, 2)
   var tender = Controller(loom.weave(seed, poem.size), Int.max_value(), 10)
@@ -44,7 +44,7 @@ test "a day doesn't end before the sweep that finds the margin again" {
   expect run_day(450, 620, 500).ending == :intact(copy verse.bytes)
 }
 
-test "the margin that stored the poem is enough to give it back" {
+test "the margin that stored the poem is enough to read it back at the closing dawn" {
   (dawn, period) = each((Temperature(490), 30), (Temperature(575), 721))
   expect run_day(dawn, 620, period).ending == :intact(copy verse.bytes)
 }

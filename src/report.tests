@@ -12,7 +12,7 @@ fn sweeps_at(temperatures: [Temperature]) -> List<Sweep> {
 expect [0, 59, 1079, 1080, 1440].map(minute => clock(minute))
   == ["06:00", "06:59", "23:59", "00:00", "06:00"]
 
-test "each change of state has its own words" {
+test "a sweep's line has its own words for each change of the controller's state" {
   temperatures: List<Temperature> = [200, 200, 450, 560, 570, 1000, 200]
   var lines = List<Text>()
   for i, sweep in sweeps_at(temperatures) {
@@ -30,7 +30,7 @@ test "each change of state has its own words" {
   ]
 }
 
-test "a reason gives the numbers that apply to its allowance" {
+test "a stop's reason gives the numbers that apply to its allowance" {
   setting = Setting { row: 8, column: 8 }
   expect stop_text(:too_narrow(Middle { setting, reach: 2 }, 30))
     == "margin 20 mA is under the 30 mA safety allowance"
@@ -130,7 +130,7 @@ test "a poem keeps its own spaces and blank lines" {
   expect quoted("\n  a  b \n \n\n") == "\n      a  b \n     \n\n"
 }
 
-test "a leading byte order mark is dropped, and a direction mark is replaced" {
+test "a quoted poem drops a leading byte order mark, and replaces a direction mark" {
   expect quoted("\u{feff}a\u{202e}b") == "    a�b\n"
 }
 
@@ -138,7 +138,7 @@ test "a poem can't command the terminal" {
   expect quoted(concat(["é\tb\r\n\n", [0x1b, 0xff], "[2J"])) == "    é    b\n\n    ��[2J\n"
 }
 
-test "nor can any other bytes" (bytes: List<u8>, text: Text) {
+test "no bytes of a quoted poem are unsafe to print" (bytes: List<u8>, text: Text) {
   expect quoted(concat([bytes, text])).chars.all(c => c == '\n' or not c.is_unsafe_to_print())
 }
 
