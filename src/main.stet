@@ -10,6 +10,8 @@ import ./plane { Plane, Temperature }
 import ./queue { Event }
 import ./report
 import ./requests { Request, all_fit, in_order }
+import ./tended
+import ./untended
 import ./weather { Minute, Weather }
 
 const default_poem: [u8] = embed "poem.txt"
@@ -89,7 +91,7 @@ fn main() -> u8 {
     }
   }
 
-  claim before day.run(poem, asked, tender, weather, _) {
+  claim before tended.run(poem, asked, tender, weather, _) {
     any cli.read<Options> returned options {
       not options.untended
         and tender.period == options.period
@@ -97,22 +99,22 @@ fn main() -> u8 {
     } and is_asked_for(poem, asked, tender.store, weather)
   }
 
-  claim before day.run_untended(poem, asked, weave, allowance, weather, _) {
+  claim before untended.run(poem, asked, weave, allowance, weather, _) {
     any cli.read<Options> returned options { options.untended and allowance == options.allowance }
       and is_asked_for(poem, asked, weave.store, weather)
   }
 
   // The exit code tells the truth about it, and only bad input keeps it from being run.
-  claim day.run called or day.run_untended called or is_refused()
+  claim tended.run called or untended.run called or is_refused()
   claim if read_poem failed _ or read_requests failed _ { result == 2 }
   claim before Console.print { read_requests returned _ or cli.read<Options> failed _ }
-  claim every day.run returned outcome { is_exit_for(result, outcome.ending) }
-  claim every day.run_untended returned outcome { is_exit_for(result, outcome.ending) }
+  claim every tended.run returned outcome { is_exit_for(result, outcome.ending) }
+  claim every untended.run returned outcome { is_exit_for(result, outcome.ending) }
 
   // So does the closing text, which is about that day and is the last thing printed.
   claim before report.closing(reported, _) {
-    any day.run returned outcome { outcome == reported }
-      or any day.run_untended returned outcome { outcome == reported }
+    any tended.run returned outcome { outcome == reported }
+      or any untended.run returned outcome { outcome == reported }
   }
 
   claim is_refused() or any report.closing returned text {
@@ -134,19 +136,12 @@ fn main() -> u8 {
 
   var is_after_blank_line = true
   outcome = if options.untended {
-    day.run_untended(
-      poem,
-      asked,
-      weave,
-      options.allowance,
-      weather,
-      (minute, temperature, event) => {
-        is_after_blank_line = print_event(minute, temperature, event, options.brief)
-      },
-    )
+    untended.run(poem, asked, weave, options.allowance, weather, (minute, temperature, event) => {
+      is_after_blank_line = print_event(minute, temperature, event, options.brief)
+    })
   } else {
     var tender = Controller(weave, options.period, options.allowance)
-    day.run(poem, asked, edit tender, weather, (minute, temperature, event) => {
+    tended.run(poem, asked, edit tender, weather, (minute, temperature, event) => {
       is_after_blank_line = print_event(minute, temperature, event, options.brief)
     })
   }

@@ -1,0 +1,188 @@
+// A day under the controller's care. The poem is stored at dawn, and read back every minute that
+// the controller is driving, after any requests.
+import ./controller { Controller, Stop, cool_limit, has_allowance }
+import ./day { Outcome }
+import ./memory { holds }
+import ./plane { Plane, Temperature }
+import ./queue { Event, Queue, is_done_until, is_none_early }
+import ./requests { Request, all_fit, in_order, revised }
+import ./weather { Minute, Weather, day_minutes }
+
+pub fn run(
+  poem: [u8],
+  requests: [Request],
+  edit tender: Controller,
+  weather: Weather,
+  on_event: fn(Minute, Temperature, Event),
+) -> Outcome {
+  require tender.store.bits.size >= 8 * poem.size, tender.state is :stopped(:not_swept)
+  proved require in_order(requests) and all_fit(requests, poem, tender.store.bits.size / 8)
+
+  // Whatever the weather, every request and every reading finds the poem with all earlier writes.
+  claim before queue.carry_out(asked, _) {
+    holds(asked.store.bits, 0, revised(poem, requests, queue.carry_out.calls.size))
+  }
+
+  claim before read_whole(reader, size) {
+    so_far = revised(poem, requests, queue.carry_out.calls.size)
+    size == so_far.size and holds(reader.store.bits, 0, so_far)
+  }
+
+  spec final = revised(poem, requests, requests.size)
+  claim result.ending is not :damaged(_, _)
+  claim if result.ending is :intact(reading) { reading == final }
+
+  // Once it's stored, the cores still hold it when the day ends.
+  claim result.ending is :never_stored(_) or holds(tender.store.bits, 0, final)
+
+  // Requests are carried out in order, each just once, and none before its time.
+  claim before queue.carry_out(_, request) {
+    done = queue.carry_out.calls.size
+    done < requests.size
+      and request == requests[done]
+      and request.minute < Controller.tick.calls.size
+  }
+
+  // None is put off. A controller that's driving has carried out all that are due by the reading.
+  claim before read_whole(reader, _) {
+    if reader.state is :driving(_) {
+      is_done_until(requests, queue.carry_out.calls.size, Controller.tick.calls.size)
+    }
+  }
+
+  // So none is lost, unless the poem was never stored.
+  claim result.requests.done == queue.carry_out.calls.size
+  claim result.requests.done == if result.ending is :never_stored(_) { 0 } else { requests.size }
+
+  // It can't keep the poem safe just by refusing. Only real heat keeps the poem from being stored,
+  // or from being read each minute.
+  claim if weather.dawn < cool_limit(tender.allowance) { result.ending is not :never_stored(_) }
+  claim if weather.peak < cool_limit(tender.allowance) {
+    result.ending is :intact(_) and result.skipped == 0
+  }
+
+  // The poem is stored exactly if the patch has the allowance at dawn.
+  claim (result.ending is :never_stored(_))
+    == not has_allowance(old tender.patch, weather.dawn, tender.allowance)
+
+  // A poem that was stored comes back at the closing dawn, whatever the afternoon and the schedule.
+  claim result.ending is :never_stored(_) | :intact(_)
+
+  // The cores have to keep the poem by themselves. It's stored once, before any request or reading.
+  // After that only requests write, and nothing pulses the cores behind the controller's back.
+  claim before store_poem(_, stored) {
+    stored == poem
+      and store_poem never called
+      and queue.carry_out never called
+      and read_whole never called
+  }
+
+  claim never uses Controller.write except [store_poem, queue.carry_out]
+  claim never uses Controller.read except [read_whole, queue.carry_out]
+  claim never uses Plane.pulse except [Controller.tick, Controller.read, Controller.write]
+  claim never uses memory.write except [Controller.write]
+  claim tender.store.grades == old tender.store.grades and tender.allowance == old tender.allowance
+
+  // What's reported is what the cores gave.
+  claim if result.ending is :intact(reading) { last read_whole returned reading }
+
+  // The cores meet each minute's weather in turn, and then that minute's requests and reading.
+  claim before Controller.tick(_, minute, temperature) {
+    minute == Controller.tick.calls.size and temperature == weather.at(minute)
+  }
+
+  claim before queue.carry_out { Controller.tick.calls.size == read_whole.calls.size + 1 }
+  claim before read_whole { Controller.tick.calls.size == read_whole.calls.size + 1 }
+
+  // The poem is stored unless the controller refuses it. After that a reading is tried each
+  // minute, and the tally counts those that were made and those that the controller refused.
+  claim (result.ending is :never_stored(_)) == (store_poem failed _)
+  claim if result.ending is not :never_stored(_) {
+    Controller.tick.calls.size == day_minutes + 1
+      and read_whole.calls.size == day_minutes + 1
+      and result.readings + result.skipped == day_minutes + 1
+      and result.readings == read_whole.calls.count(call => call.result is not none)
+  }
+
+  // The day ends without the poem exactly when the controller is stopped, and for its reason.
+  claim match result.ending {
+    :never_stored(reason) | :out_of_reach(reason) => tender.state == :stopped(reason)
+    :intact(_) | :damaged(_, _) => tender.state is :driving(_)
+  }
+
+  var outcome = Outcome { ending: :never_stored(:not_swept) }
+  var pending = Queue(poem, requests, proof_only(tender.store.bits.size / 8))
+  for minute in 0..day_minutes + 1 {
+    invariant tender.store.bits.size >= 8 * poem.size
+    invariant tender.store.bits.size / 8 == pending.capacity
+    invariant pending.requests == requests and pending.original == poem
+    invariant minute == 0 or holds(tender.store.bits, 0, pending.poem)
+    invariant pending.progress.done == queue.carry_out.calls.size
+      and outcome.requests == pending.progress
+    invariant is_none_early(requests, pending.progress.done, minute)
+    invariant minute > 0 or (pending.progress.done == 0 and store_poem never called)
+    invariant store_poem never failed _
+    invariant Controller.tick.calls.size == minute and read_whole.calls.size == minute
+    invariant outcome.readings + outcome.skipped == minute
+    invariant outcome.readings == read_whole.calls.count(call => call.result is not none)
+    invariant minute > 0 or tender.state is :stopped(:not_swept)
+    invariant minute == 0 or tender.state is not :stopped(:not_swept)
+    invariant minute == 0 or tender.store.temperature == weather.at(minute - 1)
+    invariant if weather.peak < cool_limit(tender.allowance) {
+      outcome.skipped == 0 and (minute == 0 or tender.state is :driving(_))
+    }
+
+    // The closing dawn has the first one's temperature, so a sweep then finds the allowance again.
+    invariant minute == 0 or has_allowance(tender.patch, weather.dawn, tender.allowance)
+    invariant if minute > day_minutes {
+      pending.progress.done == requests.size
+        and outcome.ending is :intact(reading)
+        and reading == pending.poem
+    }
+
+    temperature = weather.at(minute)
+    if tender.tick(minute, temperature) is some(sweep) {
+      outcome.sweeps += 1
+      on_event(minute, temperature, :swept(sweep))
+    }
+
+    if minute == 0 {
+      store_poem(edit tender, poem) catch reason {
+        return Outcome { ..outcome, ending: :never_stored(reason) }
+      }
+    }
+
+    pending.serve(edit tender, minute, event => on_event(minute, temperature, event))
+    outcome.requests = pending.progress
+    reading = read_whole(edit tender, pending.poem.size) catch reason {
+      outcome.skipped += 1
+      outcome.ending = :out_of_reach(reason)
+      continue
+    }
+
+    outcome.record(minute, reading, pending.poem)
+    if outcome.ending is :damaged(_, _) { break }
+  }
+
+  outcome
+}
+
+fn store_poem(edit tender: Controller, poem: [u8]) fails Stop {
+  require 8 * poem.size <= tender.store.bits.size
+  claim Controller.write.calls.size == 1 and fails == (Controller.write failed _)
+  claim before Controller.write(_, address, bytes) { address == 0 and bytes == poem }
+
+  tender.write(0, poem)
+}
+
+// The minute's usual reading, as opposed to a read that was requested.
+fn read_whole(edit tender: Controller, size: Size) -> List<u8> fails Stop {
+  require 8 * size <= tender.store.bits.size
+  claim Controller.read.calls.size == 1 and fails == (Controller.read failed _)
+  claim if succeeds { last Controller.read returned result }
+  claim if succeeds {
+    result.size == size and holds(old tender.store.bits, 0, result)
+  }
+
+  tender.read(0, size)
+}
