@@ -89,8 +89,7 @@ sweeps, so a controller that's driving with that little also sweeps after 2.5 °
   night. The controller also sweeps early if its thermometer has moved 5 °C since the last sweep.
 - **The closing dawn** is as cool as the first. A controller that's stopped then sweeps before that
   minute's reading. If no sweep was due anyway, its line ends with "(last sweep)". Either way,
-  the allowance restarts it. With less it would stay stopped and exit with 3, but no day here ends
-  that way.
+  the allowance restarts it.
 
 ## What's proved
 These hold for every poem, seed, allowance, file of requests and sequence of temperatures that the

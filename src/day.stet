@@ -5,7 +5,6 @@ import ./weather { Minute, day_minutes }
 
 pub type Ending =
   | never_stored(Stop)         // There was too little margin at dawn.
-  | out_of_reach(Stop)         // The last reading was refused. No day ends this way.
   | intact(List<u8>)           // This is the last reading.
   | damaged(Minute, List<u8>)  // This is the first reading that was wrong.
 
@@ -17,9 +16,9 @@ pub data Outcome {
   requests: Progress = Progress {},
 }
 
-pub fn Outcome.record(edit self, minute: Minute, take reading: List<u8>, poem: [u8]) {
-  require @readings <= day_minutes
-
-  @readings += 1
-  @ending = if reading == poem { :intact(reading) } else { :damaged(minute, reading) }
+// A reading ends the day if it's wrong, or if it's the closing dawn's.
+pub fn ending_after(minute: Minute, take reading: List<u8>, poem: [u8]) -> Ending? {
+  if reading != poem { return :damaged(minute, reading) }
+  if minute == day_minutes { return :intact(reading) }
+  none
 }

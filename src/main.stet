@@ -44,16 +44,16 @@ Options is cli.Cli {
 }
 
 table exit_code(ending: day.Ending) -> u8 {
-  :intact(_)                           => 0
-  :damaged(_, _)                       => 1
-  :never_stored(_) or :out_of_reach(_) => 3
+  :intact(_)       => 0
+  :damaged(_, _)   => 1
+  :never_stored(_) => 3
 }
 
 // The exit codes that README.md promises.
 spec fn is_exit_for(code: Int, ending: day.Ending) -> Bool {
   (code == 0) == (ending is :intact(_))
     and (code == 1) == (ending is :damaged(_, _))
-    and (code == 3) == (ending is :never_stored(_) | :out_of_reach(_))
+    and (code == 3) == (ending is :never_stored(_))
 }
 
 // Whether a day is given the very poem, requests, cores and weather that main prepared.

@@ -231,6 +231,3 @@ test "a stop that lasts all night ends at the closing dawn, and exits with 0" wi
     expect result.stdout.ends_with("written:\n\n    warm slates\n    the iron remembers\n")
   })
 }
-
-// No command line ends a day this way, since the closing dawn is never warmer than the first.
-expect exit_code(:out_of_reach(:nothing_passes)) == 3

@@ -204,9 +204,8 @@ pub fn expected(poem: Str, settings: Settings, errands: [Errand]) -> Printout {
 
   if readings == 0 {
     lines.push("The poem was never stored: {reason}.")
-  } else if chosen is none {
-    lines.push("The day ends with the poem out of reach: {reason}.")
   } else {
+    expect chosen is not none  // The closing dawn always restarts the controller.
     version = if done.any(errand => errand.letter is not none) { "revised" } else { "written" }
     lines.append(["At dawn, the poem reads as it was {version}:", "", "    {stored.utf8_lossy()}"])
   }

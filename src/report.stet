@@ -155,9 +155,7 @@ fn middle_of(state: State) -> Middle? {
 // `asked` is how many requests there were, or none if there was no file of them.
 pub fn closing(outcome: Outcome, asked: Size?) -> Text {
   // A day that ends without the poem says why, in its last line.
-  claim if outcome.ending is :never_stored(reason) | :out_of_reach(reason) {
-    result.ends_with(": {stop_text(reason)}.\n")
-  }
+  claim if outcome.ending is :never_stored(reason) { result.ends_with(": {stop_text(reason)}.\n") }
 
   // Any other day ends by quoting the reading that it was judged on.
   claim if outcome.ending is :intact(reading) | :damaged(_, reading) {
@@ -171,7 +169,6 @@ pub fn closing(outcome: Outcome, asked: Size?) -> Text {
   version = if outcome.requests.is_revised { "revised" } else { "written" }
   ending = match outcome.ending {
     :never_stored(reason) => "The poem was never stored: {stop_text(reason)}.\n"
-    :out_of_reach(reason) => "The day ends with the poem out of reach: {stop_text(reason)}.\n"
     :intact(reading) => "At dawn, the poem reads as it was {version}:\n\n{quoted(reading)}"
     :damaged(minute, reading) => "At {clock(minute)}, the poem is DAMAGED:\n\n{quoted(reading)}"
   }

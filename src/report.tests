@@ -85,15 +85,12 @@ test "every reason for a stop is true of the patch, as it's worded" (
   }
 }
 
-test "a last sweep that finds less than the allowance says why, and so does the closing text" {
+test "a last sweep that finds less than the allowance says why" {
   var tender = Controller(loom.weave(1, 0), 500)
   _ = tender.tick(0, 650)
   sweep = tender.tick(1440, 650) else panic("a stopped controller makes a last sweep")
-  :stopped(reason) = sweep.after else panic("it's too hot to restart")
   why = "margin 30 mA is under the 40 mA safety allowance"
   expect event_line(1440, 650, :swept(sweep)) == "06:00  65.0 °C  still stopped: {why} (last sweep)"
-  expect closing(Outcome { ending: :out_of_reach(reason) }, none)
-    .ends_with("\nThe day ends with the poem out of reach: {why}.\n")
 }
 
 test "a plot has the row current across, and the column current up" {

@@ -1,7 +1,7 @@
 // A day under the controller's care. The poem is stored at dawn, and read back every minute that
 // the controller is driving, after any requests.
 import ./controller { Controller, Stop, cool_limit, has_allowance }
-import ./day { Outcome }
+import ./day { Outcome, ending_after }
 import ./memory { holds }
 import ./plane { Plane, Temperature }
 import ./queue { Event, Queue, is_done_until, is_none_early }
@@ -29,7 +29,6 @@ pub fn run(
   }
 
   spec final = revised(poem, requests, requests.size)
-  claim result.ending is not :damaged(_, _)
   claim if result.ending is :intact(reading) { reading == final }
 
   // Once it's stored, the cores still hold it when the day ends.
@@ -65,7 +64,8 @@ pub fn run(
   claim (result.ending is :never_stored(_))
     == not has_allowance(old tender.patch, weather.dawn, tender.allowance)
 
-  // A poem that was stored comes back at the closing dawn, whatever the afternoon and the schedule.
+  // A poem that was stored is never damaged. It comes back at the closing dawn, whatever the
+  // afternoon and the schedule.
   claim result.ending is :never_stored(_) | :intact(_)
 
   // The cores have to keep the poem by themselves. It's stored once, before any request or reading.
@@ -106,11 +106,11 @@ pub fn run(
 
   // The day ends without the poem exactly when the controller is stopped, and for its reason.
   claim match result.ending {
-    :never_stored(reason) | :out_of_reach(reason) => tender.state == :stopped(reason)
+    :never_stored(reason) => tender.state == :stopped(reason)
     :intact(_) | :damaged(_, _) => tender.state is :driving(_)
   }
 
-  var outcome = Outcome { ending: :never_stored(:not_swept) }
+  var sweeps: Size = 0, readings: Size = 0, skipped: Size = 0
   var pending = Queue(poem, requests, proof_only(tender.store.bits.size / 8))
   for minute in 0..day_minutes + 1 {
     invariant tender.store.bits.size >= 8 * poem.size
@@ -118,53 +118,48 @@ pub fn run(
     invariant pending.requests == requests and pending.original == poem
     invariant minute == 0 or holds(tender.store.bits, 0, pending.poem)
     invariant pending.progress.done == queue.carry_out.calls.size
-      and outcome.requests == pending.progress
     invariant is_none_early(requests, pending.progress.done, minute)
     invariant minute > 0 or (pending.progress.done == 0 and store_poem never called)
     invariant store_poem never failed _
     invariant Controller.tick.calls.size == minute and read_whole.calls.size == minute
-    invariant outcome.readings + outcome.skipped == minute
-    invariant outcome.readings == read_whole.calls.count(call => call.result is not none)
+    invariant readings + skipped == minute
+    invariant readings == read_whole.calls.count(call => call.result is not none)
     invariant minute > 0 or tender.state is :stopped(:not_swept)
     invariant minute == 0 or tender.state is not :stopped(:not_swept)
     invariant minute == 0 or tender.store.temperature == weather.at(minute - 1)
     invariant if weather.peak < cool_limit(tender.allowance) {
-      outcome.skipped == 0 and (minute == 0 or tender.state is :driving(_))
+      skipped == 0 and (minute == 0 or tender.state is :driving(_))
     }
 
     // The closing dawn has the first one's temperature, so a sweep then finds the allowance again.
     invariant minute == 0 or has_allowance(tender.patch, weather.dawn, tender.allowance)
-    invariant if minute > day_minutes {
-      pending.progress.done == requests.size
-        and outcome.ending is :intact(reading)
-        and reading == pending.poem
-    }
+    invariant minute <= day_minutes
 
     temperature = weather.at(minute)
     if tender.tick(minute, temperature) is some(sweep) {
-      outcome.sweeps += 1
+      sweeps += 1
       on_event(minute, temperature, :swept(sweep))
     }
 
     if minute == 0 {
       store_poem(edit tender, poem) catch reason {
-        return Outcome { ..outcome, ending: :never_stored(reason) }
+        return Outcome { ending: :never_stored(reason), sweeps }
       }
     }
 
     pending.serve(edit tender, minute, event => on_event(minute, temperature, event))
-    outcome.requests = pending.progress
-    reading = read_whole(edit tender, pending.poem.size) catch reason {
-      outcome.skipped += 1
-      outcome.ending = :out_of_reach(reason)
+    reading = read_whole(edit tender, pending.poem.size) catch _ {
+      skipped += 1
       continue
     }
 
-    outcome.record(minute, reading, pending.poem)
-    if outcome.ending is :damaged(_, _) { break }
+    readings += 1
+    if ending_after(minute, reading, pending.poem) is some(ending) {
+      return Outcome { ending, sweeps, readings, skipped, requests: pending.progress }
+    }
   }
 
-  outcome
+  panic("the closing dawn's reading is never skipped, and it ends the day")
 }
 
 fn store_poem(edit tender: Controller, poem: [u8]) fails Stop {

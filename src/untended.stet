@@ -1,7 +1,7 @@
 // A day without the controller's care, to show what it's for. The currents are chosen at dawn and
 // never changed, and the day ends at the first wrong reading.
 import ./controller { Allowance, Controller, cool_limit, has_allowance, has_margin }
-import ./day { Outcome }
+import ./day { Outcome, ending_after }
 import ./loom { Weave, stands_for }
 import ./memory { holds }
 import ./plane { Drive, Plane, Temperature }
@@ -93,8 +93,7 @@ pub fn run(
   claim if result.ending is :intact(_) { result.readings == day_minutes + 1 }
   claim if result.ending is :damaged(minute, _) { result.readings == minute + 1 }
 
-  // Nothing stops it. The verdict is true of the reading that it shows, which the cores gave.
-  claim result.ending is not :out_of_reach(_)
+  // The verdict is true of the reading that it shows, which the cores gave.
   spec final = revised(poem, requests, result.requests.done)
   claim if result.ending is :intact(reading) { reading == final }
   claim if result.ending is :damaged(_, reading) { reading != final and reading.size == final.size }
@@ -123,38 +122,30 @@ pub fn run(
 
   var store = copy tender.store
   store_poem(edit store, poem, drive)
-  var outcome = Outcome { ending: :never_stored(:not_swept), sweeps: 1 }
   var pending = Queue(poem, requests, proof_only(store.bits.size / 8))
   for minute in 0..day_minutes + 1 {
-    invariant read_whole.calls.size == minute and outcome.readings == minute
+    invariant read_whole.calls.size == minute and minute <= day_minutes
     invariant Queue.serve_untended.calls.size == minute
     invariant store.bits.size / 8 == pending.capacity
     invariant pending.requests == requests and pending.original == poem
     invariant pending.progress.done == queue.carry_out_untended.calls.size
-    invariant outcome.requests == pending.progress
     invariant is_done_until(requests, pending.progress.done, minute)
     invariant is_as_left(store)
-    invariant if minute > 0 {
-      outcome.ending is :intact(reading)
-        and reading == pending.poem
-        and last read_whole returned reading
-    }
-
+    invariant minute == 0 or (last read_whole returned reading and reading == pending.poem)
     invariant has_margin(store, weather.dawn, drive, allowance)
-    invariant if is_mild {
-      holds(store.bits, 0, pending.poem) and outcome.ending is not :damaged(_, _)
-    }
+    invariant if is_mild { holds(store.bits, 0, pending.poem) }
 
     temperature = weather.at(minute)
     store.set_temperature(temperature)
     prove if is_mild { store.works_with(drive) }
     pending.serve_untended(edit store, drive, minute, event => on_event(minute, temperature, event))
-    outcome.requests = pending.progress
-    outcome.record(minute, read_whole(edit store, pending.poem.size, drive), pending.poem)
-    if outcome.ending is :damaged(_, _) { break }
+    reading = read_whole(edit store, pending.poem.size, drive)
+    if ending_after(minute, reading, pending.poem) is some(ending) {
+      return Outcome { ending, sweeps: 1, readings: minute + 1, requests: pending.progress }
+    }
   }
 
-  outcome
+  panic("the closing dawn's reading ends the day")
 }
 
 fn store_poem(edit cores: Plane, poem: [u8], drive: Drive) {
