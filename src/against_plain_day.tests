@@ -1,7 +1,7 @@
 // Compares all that the command prints on a tended day with what plain_day.tests says it should.
 import server/scenarios { CommandResult, run_command, write_file }
-import ./controller { Allowance }
 import ./main { with_tool }
+import ./margin { Allowance }
 import ./plain_day { Errand, Settings }
 
 type Celsius = Int where 0 <= it <= 100

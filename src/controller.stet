@@ -1,13 +1,12 @@
 // The controller. It knows the cores only by pulsing them, and by a thermometer.
 import ./loom { Weave, stands_for }
+import ./margin { Allowance, cool_limit, has_allowance, has_margin, is_safe }
 import ./memory { agree_outside, holds }
-import ./plane { Drive, Plane, Temperature, grade_tolerance, nominal_grade, suits, threshold }
-import ./shmoo { Level, Setting, Shmoo, current_at, level_milliamps, levels }
+import ./plane { Drive, Plane, Temperature, threshold }
+import ./shmoo { Level, Setting, Shmoo, level_milliamps }
 import ./tuning { Middle, find_middle, is_clear }
 import ./weather { day_minutes }
 
-// The safety allowance, in milliamps: the least margin with which the memory is driven.
-pub type Allowance = Int where 10 <= it <= 60 and it % 10 == 0, "must be 10, 20, 30, 40, 50 or 60"
 pub const default_allowance = 40
 
 // After a stop it takes one level more. The plot's margin wavers by a level as the thresholds slide
@@ -24,10 +23,6 @@ const max_drift = 50
 fn max_warming(state: State) -> Int {
   if state is :driving(middle) and middle.margin() < 20 { max_drift / 2 } else { max_drift }
 }
-
-// Below this temperature, even the worst cores that could be woven have this margin. That's 55 °C
-// for 40 mA, and 10 °C less for each 10 mA more.
-pub spec fn cool_limit(margin: Int) -> Int { 950 - 10 * margin }
 
 pub type Minutes = Int where it >= 1
 
@@ -56,28 +51,6 @@ claim every state: State, minute: Size, allowance: Allowance {
 }
 
 pub data Sweep { cause: Cause, shmoo: Shmoo, before: State, after: State }
-
-// Whether every core would work at this temperature, even if both currents were off by `spare`.
-pub spec fn has_margin(cores: Plane, temperature: Temperature, drive: Drive, spare: Int) -> Bool {
-  every grade in cores.grades { suits(drive, threshold(grade, temperature), spare) }
-}
-
-// Whether a setting has the whole allowance for these cores, with all of its square on the plot.
-spec fn is_safe(
-  setting: Setting,
-  cores: Plane,
-  temperature: Temperature,
-  allowance: Allowance,
-) -> Bool {
-  reach = allowance / level_milliamps
-  reach <= setting.row < levels - reach
-    and reach <= setting.column < levels - reach
-    and has_margin(cores, temperature, setting.drive(), allowance)
-}
-
-pub spec fn has_allowance(cores: Plane, temperature: Temperature, allowance: Allowance) -> Bool {
-  any setting: Setting { is_safe(setting, cores, temperature, allowance) }
-}
 
 pub type Controller {
   pub readonly store: Plane,
@@ -180,9 +153,7 @@ pub fn Controller.tick(edit self, minute: Size, temperature: Temperature) -> Swe
         margin_needed(old @state, minute, @allowance),
         @allowance,
       )
-      and every setting: Setting {
-        sweep.shmoo.passes(setting) == @patch.works_with(setting.drive())
-      }
+      and sweep.shmoo.is_true_of(@patch)
   } else {
     @state == old @state
   }
@@ -196,92 +167,20 @@ pub fn Controller.tick(edit self, minute: Size, temperature: Temperature) -> Swe
   needed = margin_needed(before, minute, @allowance)
   @state = decide(plot, needed, @allowance)
   @swept_at = temperature
-  proof margin_carries_over(plot, needed, @allowance, @state, @patch, @store)
-  proof cool_cores_have_margin(plot, @patch, needed / level_milliamps)
-  proof blank_plot_has_soft_core(plot, @patch)
+  if @state is :driving(middle) {
+    proof margin.store_has_margin(plot, middle, @patch, @store)
+  }
+
+  proof margin.cool_cores_have_margin(plot, @patch, needed / level_milliamps)
+  proof margin.blank_plot_has_soft_core(plot, @patch)
   prove every center: Setting {
     is_clear(plot, center, @allowance / level_milliamps)
       == is_safe(center, @patch, temperature, @allowance)
   } by {
-    plot_shows_allowance(plot, @patch, center, @allowance)
+    margin.plot_shows_allowance(plot, @patch, center, @allowance)
   }
 
   Sweep { cause, shmoo: plot, before, after: @state }
-}
-
-// The margin that a plot shows for the patch is one that the store really has. The square's upper
-// corner disturbs no core, and its lower corner still switches them all.
-proof fn margin_carries_over(
-  plot: Shmoo,
-  needed: Int,
-  allowance: Allowance,
-  state: State,
-  patch: Plane,
-  store: Plane,
-) {
-  require stands_for(patch, store), is_called_for(state, plot, needed, allowance)
-  require every setting: Setting { plot.passes(setting) == patch.works_with(setting.drive()) }
-  claim if state is :driving(middle) {
-    has_margin(store, patch.temperature, middle.setting.drive(), middle.margin())
-  }
-
-  if state is :driving(Middle { setting, reach }) {
-    upper = Setting { row: setting.row + reach, column: setting.column + reach }
-    lower = Setting { row: setting.row - reach, column: setting.column - reach }
-    prove plot.passes(upper) and plot.passes(lower)
-    prove suits(upper.drive(), threshold(patch.grades[0], patch.temperature), 0)
-    prove suits(lower.drive(), threshold(patch.grades[1], patch.temperature), 0)
-  }
-}
-
-// A setting is safe exactly if the plot passes for the whole allowance around it.
-proof fn plot_shows_allowance(plot: Shmoo, patch: Plane, center: Setting, allowance: Allowance) {
-  require every setting: Setting { plot.passes(setting) == patch.works_with(setting.drive()) }
-
-  spec reach = allowance / level_milliamps
-  claim is_clear(plot, center, reach) == is_safe(center, patch, patch.temperature, allowance)
-
-  if is_clear(plot, center, reach) {
-    upper = Setting { row: center.row + reach, column: center.column + reach }
-    lower = Setting { row: center.row - reach, column: center.column - reach }
-    prove plot.passes(upper) and plot.passes(lower)
-    prove patch.works_with(upper.drive()) and patch.works_with(lower.drive())
-  }
-}
-
-// The strongest step that's too weak to disturb the softest core always switches the hardest, on
-// both wires. So a plot is blank only if even its weakest current disturbs a core.
-proof fn blank_plot_has_soft_core(plot: Shmoo, patch: Plane) {
-  require patch.grades.size > 0
-  require every setting: Setting { plot.passes(setting) == patch.works_with(setting.drive()) }
-  claim if every setting: Setting { not plot.passes(setting) } {
-    any grade in patch.grades { threshold(grade, patch.temperature) <= current_at(0) }
-  }
-
-  if patch.grades.min() is some(grade) {
-    spec softest = threshold(grade, patch.temperature)
-    spec level = ((softest - 1 - current_at(0)) / level_milliamps).clamp(0, levels - 1)
-    spec strongest = Setting { row: level, column: level }
-    prove if softest > current_at(0) { patch.works_with(strongest.drive()) }
-    prove if softest > current_at(0) { plot.passes(strongest) }
-  }
-}
-
-// The square of passes whose upper corner is just too weak to disturb the softest possible core.
-spec fn safest_square(temperature: Temperature, reach: Int) -> Setting {
-  upper =
-    (threshold(nominal_grade - grade_tolerance, temperature) - 1 - current_at(0)) / level_milliamps
-  level = (min(upper, levels - 1) - reach).clamp(0, levels - 1)
-  Setting { row: level, column: level }
-}
-
-// In a cool attic, that square's lower corner still switches the hardest possible core.
-proof fn cool_cores_have_margin(plot: Shmoo, patch: Plane, reach: Int) {
-  require 1 <= reach <= 7
-  require every setting: Setting { plot.passes(setting) == patch.works_with(setting.drive()) }
-  claim if patch.temperature < cool_limit(reach * level_milliamps) {
-    is_clear(plot, safest_square(patch.temperature, reach), reach)
-  }
 }
 
 fn sweep_cause(state: State, minute: Size, period: Minutes, warming: Int) -> Cause? {

@@ -3,9 +3,10 @@ must not panic
 
 import cli
 import io
-import ./controller { Allowance, Controller, Minutes, Sweep, default_allowance }
+import ./controller { Controller, Minutes, Sweep, default_allowance }
 import ./day
 import ./loom
+import ./margin { Allowance }
 import ./plane { Plane, Temperature }
 import ./queue { Event }
 import ./report

@@ -1,5 +1,6 @@
-import ./controller { Allowance, Controller }
+import ./controller { Controller }
 import ./loom
+import ./margin { Allowance }
 import ./plane { Plane, threshold }
 import ./shmoo { shmoo_where }
 

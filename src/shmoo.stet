@@ -22,11 +22,16 @@ pub fn Shmoo.passes(self, setting: Setting) -> Bool {
   @points[setting.row * levels + setting.column]
 }
 
+// Whether the plot passes at exactly the settings that work for every one of these cores.
+pub spec fn Shmoo.is_true_of(self, patch: Plane) -> Bool {
+  every setting: Setting { @passes(setting) == patch.works_with(setting.drive()) }
+}
+
 // Leaves the patch's bits in no particular state.
 pub fn sweep(edit patch: Plane) -> Shmoo {
   require patch.bits.size == patch_cores
   claim patch.is_like(old patch)
-  claim every setting: Setting { result.passes(setting) == patch.works_with(setting.drive()) }
+  claim result.is_true_of(patch)
 
   var points = [false; levels * levels]
   for point in 0..points.size {

@@ -1,7 +1,8 @@
 // A day under the controller's care. The poem is stored at dawn, and read back every minute that
 // the controller is driving, after any requests.
-import ./controller { Controller, Stop, cool_limit, has_allowance }
+import ./controller { Controller, Stop }
 import ./day { Outcome, ending_after }
+import ./margin { cool_limit, has_allowance }
 import ./memory { holds }
 import ./plane { Plane, Temperature }
 import ./queue { Event, Queue, is_done_until, is_none_early }

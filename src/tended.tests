@@ -1,5 +1,6 @@
-import ./controller { Allowance, Minutes }
+import ./controller { Minutes }
 import ./loom
+import ./margin { Allowance }
 import ./queue { Progress }
 import ./requests { parse }
 

@@ -1,8 +1,9 @@
 // A day without the controller's care, to show what it's for. The currents are chosen at dawn and
 // never changed, and the day ends at the first wrong reading.
-import ./controller { Allowance, Controller, cool_limit, has_allowance, has_margin }
+import ./controller { Controller }
 import ./day { Outcome, ending_after }
 import ./loom { Weave, stands_for }
+import ./margin { Allowance, cool_limit, has_allowance, has_margin }
 import ./memory { holds }
 import ./plane { Drive, Plane, Temperature }
 import ./queue { Event, Queue, is_done_until }
