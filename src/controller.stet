@@ -35,19 +35,24 @@ pub type Stop = not_swept | nothing_passes | too_narrow(Middle, Allowance)
 
 pub type State = driving(Middle) | stopped(Stop)
 
-// The margin that a sweep in this minute has to find for the memory to be driven.
-pub fn margin_needed(state: State, minute: Size, allowance: Allowance) -> Int {
-  match state {
-    :driving(_) | :stopped(:not_swept) => allowance
-    :stopped(_) => if minute == day_minutes { allowance } else { restart_margin(allowance) }
-  }
+// Whether a sweep found too little margin, as opposed to there having been no sweep yet.
+pub fn State.is_stopped_by_sweep(self) -> Bool {
+  self is :stopped(:nothing_passes | :too_narrow(_, _))
 }
 
-// Other claims rely on that function, so this ties it to the numbers that README.md gives.
+// The margin that a sweep in this minute has to find for the memory to be driven.
+pub fn margin_needed(state: State, minute: Size, allowance: Allowance) -> Int {
+  if state.is_stopped_by_sweep() and minute != day_minutes { return restart_margin(allowance) }
+  allowance
+}
+
+// Other claims rely on those two functions, so this spells out the states and the numbers that
+// README.md gives.
 claim every state: State, minute: Size, allowance: Allowance {
   is_restart = state is :stopped(:nothing_passes | :too_narrow(_, _))
-  margin_needed(state, minute, allowance)
-    == allowance + if is_restart and minute != 1440 { 10 } else { 0 }
+  state.is_stopped_by_sweep() == is_restart
+    and margin_needed(state, minute, allowance)
+      == allowance + if is_restart and minute != 1440 { 10 } else { 0 }
 }
 
 pub data Sweep { cause: Cause, shmoo: Shmoo, before: State, after: State }
@@ -78,9 +83,7 @@ pub type Controller {
   }
 
   // It never stays stopped after a sweep in a cool attic.
-  claim if @state is :stopped(:nothing_passes | :too_narrow(_, _)) {
-    @swept_at >= cool_limit(@allowance + 10)
-  }
+  claim if @state.is_stopped_by_sweep() { @swept_at >= cool_limit(@allowance + 10) }
 
 pub fn Controller.new(
   take weave: Weave,
@@ -119,7 +122,7 @@ pub fn Controller.tick(edit self, minute: Size, temperature: Temperature) -> Swe
 
   // It never stops without real heat.
   claim if result is some(sweep) and temperature < cool_limit(@allowance) {
-    sweep.before is :stopped(:nothing_passes | :too_narrow(_, _)) or sweep.after is :driving(_)
+    sweep.before.is_stopped_by_sweep() or sweep.after is :driving(_)
   }
 
   // If it finds that nothing passes, no currents from 90 to 400 mA work, even between its steps.

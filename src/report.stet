@@ -69,7 +69,7 @@ fn escaped(bytes: [u8]) -> Text {
 }
 
 fn sweep_text(sweep: Sweep) -> Text {
-  was_stopped = sweep.before is :stopped(:nothing_passes | :too_narrow(_, _))
+  was_stopped = sweep.before.is_stopped_by_sweep()
   verdict = match sweep.after {
     :driving(middle) if was_stopped => "RESTARTED at {tuning_text(middle)}"
     :driving(middle) if sweep.before is :driving(last) and last.setting != middle.setting => {
