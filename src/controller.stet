@@ -7,8 +7,6 @@ import ./shmoo { Level, Setting, Shmoo, level_milliamps }
 import ./tuning { Middle, find_middle, is_clear }
 import ./weather { day_minutes }
 
-pub const default_allowance = 40
-
 // After a stop it takes one level more. The plot's margin wavers by a level as the thresholds slide
 // across its grid, so without this the controller would stop and start while the attic still warms.
 // That can't happen after the closing dawn, so then the allowance is enough.
@@ -85,11 +83,7 @@ pub type Controller {
   // It never stays stopped after a sweep in a cool attic.
   claim if @state.is_stopped_by_sweep() { @swept_at >= cool_limit(@allowance + 10) }
 
-pub fn Controller.new(
-  take weave: Weave,
-  period: Minutes,
-  allowance: Allowance = default_allowance,
-) -> Controller {
+pub fn Controller.new(take weave: Weave, period: Minutes, allowance: Allowance) -> Controller {
   proved require stands_for(weave.patch, weave.store)
   claim identical(result.store, old weave.store) and identical(result.patch, old weave.patch)
   claim result.state is :stopped(:not_swept) and result.period == period

@@ -15,7 +15,7 @@ fn row_current(controller: Controller) -> Int? {
 }
 
 test "nothing is driven before the first sweep" {
-  var controller = Controller(loom.weave(1, 1), 30)
+  var controller = Controller(loom.weave(1, 1), 30, 40)
   expect controller.write(0, "a") fails :not_swept
   expect controller.read(0, 1) fails :not_swept
 }
@@ -98,7 +98,7 @@ fn worst_weave() -> Weave {
 }
 
 test "the worst cores stop the controller at 55 °C, and let it restart just below 45 °C" {
-  var controller = Controller(worst_weave(), 1)
+  var controller = Controller(worst_weave(), 1, 40)
   expect controller.tick(0, 549)?.after is some(:driving(_))
   expect controller.tick(1, 550)?.after is some(:stopped(_))
   expect controller.tick(2, 450)?.after is some(:stopped(_))
@@ -124,20 +124,20 @@ test "a stopped controller makes a last sweep at the closing dawn, unless one is
   (period, temperature, cause) =
     each((500, 601, Cause.closing_dawn), (500, 600, Cause.drift), (720, 601, Cause.schedule))
 
-  var controller = Controller(loom.weave(1, 0), period)
+  var controller = Controller(loom.weave(1, 0), period, 40)
   expect controller.tick(0, 650)?.after is some(:stopped(_))
   expect controller.tick(1439, 601) is none
   expect controller.tick(1440, temperature)?.cause == cause
 }
 
 test "a controller that's driving makes no last sweep" {
-  var controller = Controller(loom.weave(1, 0), 500)
+  var controller = Controller(loom.weave(1, 0), 500, 40)
   expect controller.tick(0, 200)?.after is some(:driving(_))
   expect controller.tick(1440, 200) is none
 }
 
 test "the allowance restarts the controller at the closing dawn, and not a minute before" {
-  var controller = Controller(loom.weave(1, 0), each(1, 1439))
+  var controller = Controller(loom.weave(1, 0), each(1, 1439), 40)
   expect controller.tick(0, 650)?.after is some(:stopped(_))
   expect controller.tick(1439, 570)?.after
     is some(:stopped(:too_narrow(Middle { reach: 4, .. }, 40)))

@@ -3,7 +3,7 @@ must not panic
 
 import cli
 import io
-import ./controller { Controller, Minutes, Sweep, default_allowance }
+import ./controller { Controller, Minutes, Sweep }
 import ./day
 import ./loom
 import ./margin { Allowance }
@@ -31,7 +31,7 @@ data Options {
   requests: cli.File?,   // a file of reads and writes, with lines such as: 14:10 write 4 "ring"
 
   // the least margin to drive with: 10, 20, 30, 40, 50 or 60
-  allowance: Allowance = default_allowance,
+  allowance: Allowance = 40,
 } where dawn <= peak, "--dawn is above --peak"
 
 Options is cli.Cli {

@@ -6,7 +6,7 @@ import ./shmoo { shmoo_where }
 
 // The sweeps of a controller that meets these temperatures, one each half hour.
 fn sweeps_at(temperatures: [Temperature]) -> List<Sweep> {
-  var tender = Controller(loom.weave(1, 0), 30)
+  var tender = Controller(loom.weave(1, 0), 30, 40)
   temperatures.filter_map(temperature => tender.tick(0, temperature))
 }
 
@@ -87,7 +87,7 @@ test "every reason for a stop is true of the patch, as it's worded" (
 }
 
 test "a last sweep that finds less than the allowance says why" {
-  var tender = Controller(loom.weave(1, 0), 500)
+  var tender = Controller(loom.weave(1, 0), 500, 40)
   _ = tender.tick(0, 650)
   sweep = tender.tick(1440, 650) else panic("a stopped controller makes a last sweep")
   why = "margin 30 mA is under the 40 mA safety allowance"
