@@ -92,12 +92,12 @@ fn main() -> u8 {
     }
   }
 
-  claim before tended.run(poem, asked, tender, weather, _) {
+  claim before tended.run(poem, asked, controller, weather, _) {
     any cli.read<Options> returned options {
       not options.untended
-        and tender.period == options.period
-        and tender.allowance == options.allowance
-    } and is_asked_for(poem, asked, tender.store, weather)
+        and controller.period == options.period
+        and controller.allowance == options.allowance
+    } and is_asked_for(poem, asked, controller.store, weather)
   }
 
   claim before untended.run(poem, asked, weave, allowance, weather, _) {
@@ -141,8 +141,8 @@ fn main() -> u8 {
       is_after_blank_line = print_event(minute, temperature, event, options.brief)
     })
   } else {
-    var tender = Controller(weave, options.period, options.allowance)
-    tended.run(poem, asked, edit tender, weather, (minute, temperature, event) => {
+    var controller = Controller(weave, options.period, options.allowance)
+    tended.run(poem, asked, edit controller, weather, (minute, temperature, event) => {
       is_after_blank_line = print_event(minute, temperature, event, options.brief)
     })
   }

@@ -49,31 +49,32 @@ pub spec fn is_none_early(requests: [Request], done: Int, minute: Int) -> Bool {
 
 // Carries out the requests that have waited, and then this minute's. If the controller is stopped,
 // this minute's say that they wait.
-pub fn Queue.serve(edit self, edit tender: Controller, minute: Minute, on_event: fn(Event)) {
-  proved require 8 * @capacity <= tender.store.bits.size and holds(tender.store.bits, 0, @poem)
+pub fn Queue.serve(edit self, edit controller: Controller, minute: Minute, on_event: fn(Event)) {
+  proved require 8 * @capacity <= controller.store.bits.size
+    and holds(controller.store.bits, 0, @poem)
   proved require is_none_early(@requests, @progress.done, minute)
-  claim holds(tender.store.bits, 0, @poem) and tender.state == old tender.state
+  claim holds(controller.store.bits, 0, @poem) and controller.state == old controller.state
   claim @progress.done == old @progress.done + carry_out.calls.size
-  claim if tender.state is :driving(_) {
+  claim if controller.state is :driving(_) {
     is_done_until(@requests, @progress.done, minute + 1)
   } else {
     @progress == old @progress and carry_out never called
   }
 
-  if tender.state is :stopped(reason) {
+  if controller.state is :stopped(reason) {
     for request in arrivals(@requests, minute) { on_event(:waits(request, reason)) }
     return
   }
 
   while @is_next_due(minute) {
-    invariant holds(tender.store.bits, 0, @poem) and tender.state == old tender.state
+    invariant holds(controller.store.bits, 0, @poem) and controller.state == old controller.state
     invariant @progress.done == old @progress.done + carry_out.calls.size
     invariant is_none_early(@requests, @progress.done, minute + 1)
 
     request = @requests[@progress.done]
-    spec before = tender.store.bits
-    on_event(:carried_out(request, carry_out(edit tender, request)))
-    proof cores_follow_poem(@poem, request, before, tender.store.bits)
+    spec before = controller.store.bits
+    on_event(:carried_out(request, carry_out(edit controller, request)))
+    proof cores_follow_poem(@poem, request, before, controller.store.bits)
     @finish_next(minute)
   }
 }
@@ -161,11 +162,11 @@ proof fn cores_follow_poem(poem: [u8], request: Request, before: [Bool], after: 
   }
 }
 
-fn carry_out(edit tender: Controller, request: Request) -> Answer {
-  require tender.state is :driving(_)
-  proved require 8 * (request.address + request.size()) <= tender.store.bits.size
-  claim is_obeyed(request, old tender.store.bits, tender.store.bits)
-  claim tender.state == old tender.state
+fn carry_out(edit controller: Controller, request: Request) -> Answer {
+  require controller.state is :driving(_)
+  proved require 8 * (request.address + request.size()) <= controller.store.bits.size
+  claim is_obeyed(request, old controller.store.bits, controller.store.bits)
+  claim controller.state == old controller.state
 
   // It's one call of the controller, for just what was asked, and a read shows what that gave.
   claim before Controller.write(_, address, bytes) {
@@ -177,15 +178,15 @@ fn carry_out(edit tender: Controller, request: Request) -> Answer {
     result is :read(bytes)
       and last Controller.read returned bytes
       and bytes.size == size
-      and holds(tender.store.bits, request.address, bytes)
+      and holds(controller.store.bits, request.address, bytes)
   }
 
   match request.action {
-    :read(size) => Answer.read(tender.read(request.address, size))
+    :read(size) => Answer.read(controller.read(request.address, size))
     :write(text) => {
-      snapshot = Snapshot(tender.store, request.address, text.size)
-      tender.write(request.address, text)
-      Answer.wrote(snapshot.flips(tender.store))
+      snapshot = Snapshot(controller.store, request.address, text.size)
+      controller.write(request.address, text)
+      Answer.wrote(snapshot.flips(controller.store))
     }
   } catch _ {
     panic("a controller that's driving refuses nothing")

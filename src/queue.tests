@@ -14,12 +14,16 @@ fn describe(event: Event) -> Text {
 }
 
 // What happens in each of the day's first minutes, at these temperatures.
-fn Queue.serve_at(edit self, edit tender: Controller, temperatures: [Temperature]) -> List<Text> {
+fn Queue.serve_at(
+  edit self,
+  edit controller: Controller,
+  temperatures: [Temperature],
+) -> List<Text> {
   var minutes = List<Text>()
   for minute, temperature in temperatures {
     var events = List<Text>()
-    _ = tender.tick(minute, temperature)
-    @serve(edit tender, minute, event => events.push(describe(event)))
+    _ = controller.tick(minute, temperature)
+    @serve(edit controller, minute, event => events.push(describe(event)))
     minutes.push(events.join(", "))
   }
 
@@ -28,8 +32,8 @@ fn Queue.serve_at(edit self, edit tender: Controller, temperatures: [Temperature
 
 test "each request is carried out in its minute, and a write may lengthen the poem" {
   asked = requests.parse("06:00 read 4 4\n06:02 write 7 \"ny\"\n06:02 read 4 5\n07:00 read 0 1")
-  var tender = loaded(verse), queue = Queue(verse, asked, proof_only(512))
-  expect queue.serve_at(edit tender, [200, 200, 200, 200])
+  var controller = loaded(verse), queue = Queue(verse, asked, proof_only(512))
+  expect queue.serve_at(edit controller, [200, 200, 200, 200])
     == ["1 gave iron", "", "2 flipped 5, 3 gave irony", ""]
   expect queue.progress == Progress { done: 3, is_revised: true }
   expect queue.poem == "The irony".bytes
@@ -37,8 +41,8 @@ test "each request is carried out in its minute, and a write may lengthen the po
 
 test "requests say once that they wait, and go ahead of the restart's own" {
   asked = requests.parse("06:01 read 4 4\n06:01 write 4 \"ring\"\n06:03 read 4 4\n06:04 read 0 8")
-  var tender = loaded(verse), queue = Queue(verse, asked, proof_only(512))
-  expect queue.serve_at(edit tender, [200, 700, 700, 700, 200]) == [
+  var controller = loaded(verse), queue = Queue(verse, asked, proof_only(512))
+  expect queue.serve_at(edit controller, [200, 700, 700, 700, 200]) == [
     "",
     "1 waits, 2 waits",
     "",
@@ -51,14 +55,14 @@ test "requests say once that they wait, and go ahead of the restart's own" {
 
 test "a write that's still waiting hasn't revised the poem" {
   asked = requests.parse("06:00 read 0 1\n06:01 write 4 \"ring\"")
-  var tender = loaded(verse), queue = Queue(verse, asked, proof_only(512))
-  expect queue.serve_at(edit tender, [200, 700]) == ["1 gave T", "2 waits"]
+  var controller = loaded(verse), queue = Queue(verse, asked, proof_only(512))
+  expect queue.serve_at(edit controller, [200, 700]) == ["1 gave T", "2 waits"]
   expect queue.progress == Progress { done: 1 } and queue.poem == verse.bytes
 }
 
 test "the answers come from the cores, and not from the poem that they should hold" {
   asked = requests.parse("06:00 read 4 4\n06:00 write 4 \"ring\"")
-  var tender = loaded(verse), queue = Queue(verse, asked, proof_only(512))
-  tender.write(4, "ring")
-  expect queue.serve_at(edit tender, [200]) == ["1 gave ring, 2 flipped 0"]
+  var controller = loaded(verse), queue = Queue(verse, asked, proof_only(512))
+  controller.write(4, "ring")
+  expect queue.serve_at(edit controller, [200]) == ["1 gave ring, 2 flipped 0"]
 }

@@ -6,8 +6,8 @@ import ./shmoo { shmoo_where }
 
 // The sweeps of a controller that meets these temperatures, one each half hour.
 fn sweeps_at(temperatures: [Temperature]) -> List<Sweep> {
-  var tender = Controller(loom.weave(1, 0), 30, 40)
-  temperatures.filter_map(temperature => tender.tick(0, temperature))
+  var controller = Controller(loom.weave(1, 0), 30, 40)
+  temperatures.filter_map(temperature => controller.tick(0, temperature))
 }
 
 expect [0, 59, 1079, 1080, 1440].map(minute => clock(minute))
@@ -79,17 +79,19 @@ test "every reason for a stop is true of the patch, as it's worded" (
 ) {
   // The first sweep can refuse the poem, the second stops the controller, and the third can fail to
   // restart it.
-  var tender = Controller(loom.weave(seed, 0), 1, allowance)
+  var controller = Controller(loom.weave(seed, 0), 1, allowance)
   for (at, heat) in [(0, temperature), (1, 1000), (minute, temperature)] {
-    _ = tender.tick(at, heat)
-    if tender.state is :stopped(reason) { expect_true(stop_text(reason), tender.patch, allowance) }
+    _ = controller.tick(at, heat)
+    if controller.state is :stopped(reason) {
+      expect_true(stop_text(reason), controller.patch, allowance)
+    }
   }
 }
 
 test "a last sweep that finds less than the allowance says why" {
-  var tender = Controller(loom.weave(1, 0), 500, 40)
-  _ = tender.tick(0, 650)
-  sweep = tender.tick(1440, 650) else panic("a stopped controller makes a last sweep")
+  var controller = Controller(loom.weave(1, 0), 500, 40)
+  _ = controller.tick(0, 650)
+  sweep = controller.tick(1440, 650) else panic("a stopped controller makes a last sweep")
   why = "margin 30 mA is under the 40 mA safety allowance"
   expect event_line(1440, 650, :swept(sweep)) == "06:00  65.0 °C  still stopped: {why} (last sweep)"
 }

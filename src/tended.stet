@@ -12,12 +12,12 @@ import ./weather { Minute, Weather, day_minutes }
 pub fn run(
   poem: [u8],
   requests: [Request],
-  edit tender: Controller,
+  edit controller: Controller,
   weather: Weather,
   on_event: fn(Minute, Temperature, Event),
 ) -> Outcome {
-  require tender.store.bits.size >= 8 * poem.size, tender.state is :stopped(:not_swept)
-  proved require in_order(requests) and all_fit(requests, poem, tender.store.bits.size / 8)
+  require controller.store.bits.size >= 8 * poem.size, controller.state is :stopped(:not_swept)
+  proved require in_order(requests) and all_fit(requests, poem, controller.store.bits.size / 8)
 
   // Whatever the weather, every request and every reading finds the poem with all earlier writes.
   claim before queue.carry_out(asked, _) {
@@ -33,7 +33,7 @@ pub fn run(
   claim if result.ending is :intact(reading) { reading == final }
 
   // Once it's stored, the cores still hold it when the day ends.
-  claim result.ending is :never_stored(_) or holds(tender.store.bits, 0, final)
+  claim result.ending is :never_stored(_) or holds(controller.store.bits, 0, final)
 
   // Requests are carried out in order, each just once, and none before its time.
   claim before queue.carry_out(_, request) {
@@ -56,14 +56,14 @@ pub fn run(
 
   // It can't keep the poem safe just by refusing. Only real heat keeps the poem from being stored,
   // or from being read each minute.
-  claim if weather.dawn < cool_limit(tender.allowance) { result.ending is not :never_stored(_) }
-  claim if weather.peak < cool_limit(tender.allowance) {
+  claim if weather.dawn < cool_limit(controller.allowance) { result.ending is not :never_stored(_) }
+  claim if weather.peak < cool_limit(controller.allowance) {
     result.ending is :intact(_) and result.skipped == 0
   }
 
   // The poem is stored exactly if the patch has the allowance at dawn.
   claim (result.ending is :never_stored(_))
-    == not has_allowance(old tender.patch, weather.dawn, tender.allowance)
+    == not has_allowance(old controller.patch, weather.dawn, controller.allowance)
 
   // A poem that was stored is never damaged. It comes back at the closing dawn, whatever the
   // afternoon and the schedule.
@@ -82,7 +82,8 @@ pub fn run(
   claim never uses Controller.read except [read_whole, queue.carry_out]
   claim never uses Plane.pulse except [Controller.tick, Controller.read, Controller.write]
   claim never uses memory.write except [Controller.write]
-  claim tender.store.grades == old tender.store.grades and tender.allowance == old tender.allowance
+  claim controller.store.grades == old controller.store.grades
+    and controller.allowance == old controller.allowance
 
   // What's reported is what the cores gave.
   claim if result.ending is :intact(reading) { last read_whole returned reading }
@@ -107,17 +108,17 @@ pub fn run(
 
   // The day ends without the poem exactly when the controller is stopped, and for its reason.
   claim match result.ending {
-    :never_stored(reason) => tender.state == :stopped(reason)
-    :intact(_) | :damaged(_, _) => tender.state is :driving(_)
+    :never_stored(reason) => controller.state == :stopped(reason)
+    :intact(_) | :damaged(_, _) => controller.state is :driving(_)
   }
 
   var sweeps: Size = 0, readings: Size = 0, skipped: Size = 0
-  var pending = Queue(poem, requests, proof_only(tender.store.bits.size / 8))
+  var pending = Queue(poem, requests, proof_only(controller.store.bits.size / 8))
   for minute in 0..day_minutes + 1 {
-    invariant tender.store.bits.size >= 8 * poem.size
-    invariant tender.store.bits.size / 8 == pending.capacity
+    invariant controller.store.bits.size >= 8 * poem.size
+    invariant controller.store.bits.size / 8 == pending.capacity
     invariant pending.requests == requests and pending.original == poem
-    invariant minute == 0 or holds(tender.store.bits, 0, pending.poem)
+    invariant minute == 0 or holds(controller.store.bits, 0, pending.poem)
     invariant pending.progress.done == queue.carry_out.calls.size
     invariant is_none_early(requests, pending.progress.done, minute)
     invariant minute > 0 or (pending.progress.done == 0 and store_poem never called)
@@ -125,31 +126,31 @@ pub fn run(
     invariant Controller.tick.calls.size == minute and read_whole.calls.size == minute
     invariant readings + skipped == minute
     invariant readings == read_whole.calls.count(call => call.result is not none)
-    invariant minute > 0 or tender.state is :stopped(:not_swept)
-    invariant minute == 0 or tender.state is not :stopped(:not_swept)
-    invariant minute == 0 or tender.store.temperature == weather.at(minute - 1)
-    invariant if weather.peak < cool_limit(tender.allowance) {
-      skipped == 0 and (minute == 0 or tender.state is :driving(_))
+    invariant minute > 0 or controller.state is :stopped(:not_swept)
+    invariant minute == 0 or controller.state is not :stopped(:not_swept)
+    invariant minute == 0 or controller.store.temperature == weather.at(minute - 1)
+    invariant if weather.peak < cool_limit(controller.allowance) {
+      skipped == 0 and (minute == 0 or controller.state is :driving(_))
     }
 
     // The closing dawn has the first one's temperature, so a sweep then finds the allowance again.
-    invariant minute == 0 or has_allowance(tender.patch, weather.dawn, tender.allowance)
+    invariant minute == 0 or has_allowance(controller.patch, weather.dawn, controller.allowance)
     invariant minute <= day_minutes
 
     temperature = weather.at(minute)
-    if tender.tick(minute, temperature) is some(sweep) {
+    if controller.tick(minute, temperature) is some(sweep) {
       sweeps += 1
       on_event(minute, temperature, :swept(sweep))
     }
 
     if minute == 0 {
-      store_poem(edit tender, poem) catch reason {
+      store_poem(edit controller, poem) catch reason {
         return Outcome { ending: :never_stored(reason), sweeps }
       }
     }
 
-    pending.serve(edit tender, minute, event => on_event(minute, temperature, event))
-    reading = read_whole(edit tender, pending.poem.size) catch _ {
+    pending.serve(edit controller, minute, event => on_event(minute, temperature, event))
+    reading = read_whole(edit controller, pending.poem.size) catch _ {
       skipped += 1
       continue
     }
@@ -163,22 +164,22 @@ pub fn run(
   panic("the closing dawn's reading is never skipped, and it ends the day")
 }
 
-fn store_poem(edit tender: Controller, poem: [u8]) fails Stop {
-  require 8 * poem.size <= tender.store.bits.size
+fn store_poem(edit controller: Controller, poem: [u8]) fails Stop {
+  require 8 * poem.size <= controller.store.bits.size
   claim Controller.write.calls.size == 1 and fails == (Controller.write failed _)
   claim before Controller.write(_, address, bytes) { address == 0 and bytes == poem }
 
-  tender.write(0, poem)
+  controller.write(0, poem)
 }
 
 // The minute's usual reading, as opposed to a read that was requested.
-fn read_whole(edit tender: Controller, size: Size) -> List<u8> fails Stop {
-  require 8 * size <= tender.store.bits.size
+fn read_whole(edit controller: Controller, size: Size) -> List<u8> fails Stop {
+  require 8 * size <= controller.store.bits.size
   claim Controller.read.calls.size == 1 and fails == (Controller.read failed _)
   claim if succeeds { last Controller.read returned result }
   claim if succeeds {
-    result.size == size and holds(old tender.store.bits, 0, result)
+    result.size == size and holds(old controller.store.bits, 0, result)
   }
 
-  tender.read(0, size)
+  controller.read(0, size)
 }

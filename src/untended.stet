@@ -113,15 +113,15 @@ pub fn run(
   spec is_mild = 4 * (weather.peak - weather.dawn) <= 10 * allowance
   claim if is_mild { result.ending is not :damaged(_, _) }
 
-  var tender = Controller(weave, day_minutes, allowance)
-  sweep = tender.tick(0, weather.at(0)) else panic("a sweep is always due at dawn")
+  var controller = Controller(weave, day_minutes, allowance)
+  sweep = controller.tick(0, weather.at(0)) else panic("a sweep is always due at dawn")
   on_event(0, weather.at(0), :swept(sweep))
   drive = match sweep.after {
     :driving(middle) => middle.setting.drive()
     :stopped(reason) => return Outcome { ending: :never_stored(reason), sweeps: 1 }
   }
 
-  var store = copy tender.store
+  var store = copy controller.store
   store_poem(edit store, poem, drive)
   var pending = Queue(poem, requests, proof_only(store.bits.size / 8))
   for minute in 0..day_minutes + 1 {
