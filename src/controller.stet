@@ -1,6 +1,6 @@
 // The controller. It knows the cores only by pulsing them, and by a thermometer.
 import ./loom { Weave, stands_for }
-import ./margin { Allowance, cool_limit, has_allowance, has_margin, is_safe }
+import ./margin { Allowance, cool_limit, has_allowance, has_margin, has_allowance_at }
 import ./memory { agree_outside, holds }
 import ./plane { Drive, Plane, Temperature, threshold }
 import ./shmoo { Level, Setting, Shmoo, level_milliamps }
@@ -172,7 +172,7 @@ pub fn Controller.tick(edit self, minute: Size, temperature: Temperature) -> Swe
   proof margin.blank_plot_has_soft_core(plot, @patch)
   prove every center: Setting {
     is_clear(plot, center, @allowance / level_milliamps)
-      == is_safe(center, @patch, temperature, @allowance)
+      == has_allowance_at(center, @patch, temperature, @allowance)
   } by {
     margin.plot_shows_allowance(plot, @patch, center, @allowance)
   }

@@ -58,9 +58,9 @@ spec fn is_exit_for(code: Int, ending: day.Ending) -> Bool {
 }
 
 // Whether a day is given the very poem, requests, cores and weather that main prepared.
-spec fn is_asked_for(poem: [u8], asked: [Request], store: Plane, weather: Weather) -> Bool {
+spec fn is_as_prepared(poem: [u8], requests: [Request], store: Plane, weather: Weather) -> Bool {
   any read_poem returned given { given == poem }
-    and any read_requests returned listed { listed == asked }
+    and any read_requests returned listed { listed == requests }
     and any loom.weave returned weave { identical(weave.store, store) }
     and any Weather.new returned made { identical(made, weather) }
 }
@@ -92,17 +92,17 @@ fn main() -> u8 {
     }
   }
 
-  claim before tended.run(poem, asked, controller, weather, _) {
+  claim before tended.run(poem, requests, controller, weather, _) {
     any cli.read<Options> returned options {
       not options.untended
         and controller.period == options.period
         and controller.allowance == options.allowance
-    } and is_asked_for(poem, asked, controller.store, weather)
+    } and is_as_prepared(poem, requests, controller.store, weather)
   }
 
-  claim before untended.run(poem, asked, weave, allowance, weather, _) {
+  claim before untended.run(poem, requests, weave, allowance, weather, _) {
     any cli.read<Options> returned options { options.untended and allowance == options.allowance }
-      and is_asked_for(poem, asked, weave.store, weather)
+      and is_as_prepared(poem, requests, weave.store, weather)
   }
 
   // The exit code tells the truth about it, and only bad input keeps it from being run.
@@ -126,7 +126,7 @@ fn main() -> u8 {
   poem = read_poem(options.poem) catch e { return io.report(2, "attic: {e}") }
 
   weave = loom.weave(options.seed, poem.size)
-  asked = read_requests(options.requests, poem, weave.store.bits.size / 8) catch e {
+  requests = read_requests(options.requests, poem, weave.store.bits.size / 8) catch e {
     return io.report(2, "attic: {e}")
   }
 
@@ -137,19 +137,26 @@ fn main() -> u8 {
 
   var is_after_blank_line = true
   outcome = if options.untended {
-    untended.run(poem, asked, weave, options.allowance, weather, (minute, temperature, event) => {
-      is_after_blank_line = print_event(minute, temperature, event, options.brief)
-    })
+    untended.run(
+      poem,
+      requests,
+      weave,
+      options.allowance,
+      weather,
+      (minute, temperature, event) => {
+        is_after_blank_line = print_event(minute, temperature, event, options.brief)
+      },
+    )
   } else {
     var controller = Controller(weave, options.period, options.allowance)
-    tended.run(poem, asked, edit controller, weather, (minute, temperature, event) => {
+    tended.run(poem, requests, edit controller, weather, (minute, temperature, event) => {
       is_after_blank_line = print_event(minute, temperature, event, options.brief)
     })
   }
 
   if not is_after_blank_line { Console.print("") }
   Console.print(
-    report.closing(outcome, options.requests.map(_ => Size(asked.size))).trim_suffix("\n")
+    report.closing(outcome, options.requests.map(_ => Size(requests.size))).trim_suffix("\n")
   )
   exit_code(outcome.ending)
 }
@@ -196,7 +203,7 @@ fn read_requests(file: cli.File?, poem: [u8], capacity: Size) -> List<Request> {
   }
 
   named = file else return []
-  asked = requests.parse(io.read(named.path()))
-  requests.check(asked, poem, capacity)
-  asked
+  parsed = requests.parse(io.read(named.path()))
+  requests.check(parsed, poem, capacity)
+  parsed
 }

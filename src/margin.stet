@@ -13,7 +13,7 @@ pub spec fn has_margin(cores: Plane, temperature: Temperature, drive: Drive, spa
 }
 
 // Whether a setting has the whole allowance for these cores, with all of its square on the plot.
-pub spec fn is_safe(
+pub spec fn has_allowance_at(
   setting: Setting,
   cores: Plane,
   temperature: Temperature,
@@ -26,7 +26,7 @@ pub spec fn is_safe(
 }
 
 pub spec fn has_allowance(cores: Plane, temperature: Temperature, allowance: Allowance) -> Bool {
-  any setting: Setting { is_safe(setting, cores, temperature, allowance) }
+  any setting: Setting { has_allowance_at(setting, cores, temperature, allowance) }
 }
 
 // Below this temperature, even the worst cores that could be woven have this margin. That's 55 °C
@@ -54,7 +54,7 @@ pub proof fn store_has_margin(plot: Shmoo, middle: Middle, patch: Plane, store: 
   prove suits(lower.drive(), threshold(patch.grades[1], patch.temperature), 0)
 }
 
-// A setting is safe exactly if the plot passes for the whole allowance around it.
+// A setting has the allowance exactly if the plot passes for that far around it.
 pub proof fn plot_shows_allowance(
   plot: Shmoo,
   patch: Plane,
@@ -64,7 +64,8 @@ pub proof fn plot_shows_allowance(
   require plot.is_true_of(patch)
 
   spec reach = allowance / level_milliamps
-  claim is_clear(plot, center, reach) == is_safe(center, patch, patch.temperature, allowance)
+  claim is_clear(plot, center, reach)
+    == has_allowance_at(center, patch, patch.temperature, allowance)
 
   if is_clear(plot, center, reach) {
     upper = Setting { row: center.row + reach, column: center.column + reach }

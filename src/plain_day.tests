@@ -198,8 +198,8 @@ pub fn expected(poem: Str, settings: Settings, errands: [Errand]) -> Printout {
     "{sweeps.with_noun("sweep", "sweeps")}, {readings.with_noun("reading", "readings")} of the poem, {skipped.with_commas()} skipped while stopped."
   )
   if not errands.is_empty() {
-    asked = errands.size.with_noun("request", "requests")
-    lines.push("{done.size.with_commas()} of {asked} carried out, {late.with_commas()} late.")
+    total = errands.size.with_noun("request", "requests")
+    lines.push("{done.size.with_commas()} of {total} carried out, {late.with_commas()} late.")
   }
 
   if readings == 0 {

@@ -81,7 +81,7 @@ pub fn Queue.serve(edit self, edit controller: Controller, minute: Minute, on_ev
 
 // Whether the cores are as the last untended request left them, or as at first if there's been
 // none.
-spec fn is_as_left(cores: Plane, at_first: Plane) -> Bool {
+spec fn is_untouched_since_request(cores: Plane, at_first: Plane) -> Bool {
   if carry_out_untended called {
     last carry_out_untended(left, _, _) returned _ and identical(left, cores)
   } else {
@@ -101,18 +101,18 @@ pub fn Queue.serve_untended(
   proved require is_none_early(@requests, @progress.done, minute)
   claim cores.is_like(old cores) and is_done_until(@requests, @progress.done, minute + 1)
   claim @progress.done == old @progress.done + carry_out_untended.calls.size
-  spec is_safe = (old cores).works_with(drive) and holds(old cores.bits, 0, old @poem)
-  claim if is_safe { holds(cores.bits, 0, @poem) }
+  spec is_poem_protected = (old cores).works_with(drive) and holds(old cores.bits, 0, old @poem)
+  claim if is_poem_protected { holds(cores.bits, 0, @poem) }
 
   // No harm is undone. Each request finds the cores as the last one left them.
-  claim before carry_out_untended(given, _, _) { is_as_left(given, old cores) }
-  claim is_as_left(cores, old cores)
+  claim before carry_out_untended(given, _, _) { is_untouched_since_request(given, old cores) }
+  claim is_untouched_since_request(cores, old cores)
 
   while @is_next_due(minute) {
     invariant cores.is_like(old cores) and is_none_early(@requests, @progress.done, minute + 1)
     invariant @progress.done == old @progress.done + carry_out_untended.calls.size
-    invariant if is_safe { holds(cores.bits, 0, @poem) }
-    invariant is_as_left(cores, old cores)
+    invariant if is_poem_protected { holds(cores.bits, 0, @poem) }
+    invariant is_untouched_since_request(cores, old cores)
 
     request = @requests[@progress.done]
     spec before = cores.bits

@@ -1,5 +1,6 @@
 import ./controller { loaded }
 import ./plane { Temperature }
+import ./requests { parse }
 
 const verse = "The iron"
 
@@ -31,8 +32,8 @@ fn Queue.serve_at(
 }
 
 test "each request is carried out in its minute, and a write may lengthen the poem" {
-  asked = requests.parse("06:00 read 4 4\n06:02 write 7 \"ny\"\n06:02 read 4 5\n07:00 read 0 1")
-  var controller = loaded(verse), queue = Queue(verse, asked, proof_only(512))
+  requests = parse("06:00 read 4 4\n06:02 write 7 \"ny\"\n06:02 read 4 5\n07:00 read 0 1")
+  var controller = loaded(verse), queue = Queue(verse, requests, proof_only(512))
   expect queue.serve_at(edit controller, [200, 200, 200, 200])
     == ["1 gave iron", "", "2 flipped 5, 3 gave irony", ""]
   expect queue.progress == Progress { done: 3, is_revised: true }
@@ -40,8 +41,8 @@ test "each request is carried out in its minute, and a write may lengthen the po
 }
 
 test "requests say once that they wait, and go ahead of the restart's own" {
-  asked = requests.parse("06:01 read 4 4\n06:01 write 4 \"ring\"\n06:03 read 4 4\n06:04 read 0 8")
-  var controller = loaded(verse), queue = Queue(verse, asked, proof_only(512))
+  requests = parse("06:01 read 4 4\n06:01 write 4 \"ring\"\n06:03 read 4 4\n06:04 read 0 8")
+  var controller = loaded(verse), queue = Queue(verse, requests, proof_only(512))
   expect queue.serve_at(edit controller, [200, 700, 700, 700, 200]) == [
     "",
     "1 waits, 2 waits",
@@ -54,15 +55,15 @@ test "requests say once that they wait, and go ahead of the restart's own" {
 }
 
 test "a write that's still waiting hasn't revised the poem" {
-  asked = requests.parse("06:00 read 0 1\n06:01 write 4 \"ring\"")
-  var controller = loaded(verse), queue = Queue(verse, asked, proof_only(512))
+  requests = parse("06:00 read 0 1\n06:01 write 4 \"ring\"")
+  var controller = loaded(verse), queue = Queue(verse, requests, proof_only(512))
   expect queue.serve_at(edit controller, [200, 700]) == ["1 gave T", "2 waits"]
   expect queue.progress == Progress { done: 1 } and queue.poem == verse.bytes
 }
 
 test "the answers come from the cores, and not from the poem that they should hold" {
-  asked = requests.parse("06:00 read 4 4\n06:00 write 4 \"ring\"")
-  var controller = loaded(verse), queue = Queue(verse, asked, proof_only(512))
+  requests = parse("06:00 read 4 4\n06:00 write 4 \"ring\"")
+  var controller = loaded(verse), queue = Queue(verse, requests, proof_only(512))
   controller.write(4, "ring")
   expect queue.serve_at(edit controller, [200]) == ["1 gave ring, 2 flipped 0"]
 }

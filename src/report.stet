@@ -152,8 +152,8 @@ fn middle_of(state: State) -> Middle? {
   }
 }
 
-// `asked` is how many requests there were, or none if there was no file of them.
-pub fn closing(outcome: Outcome, asked: Size?) -> Text {
+// `request_count` is none if there was no file of requests.
+pub fn closing(outcome: Outcome, request_count: Size?) -> Text {
   // A day that ends without the poem says why, in its last line.
   claim if outcome.ending is :never_stored(reason) { result.ends_with(": {stop_text(reason)}.\n") }
 
@@ -165,7 +165,12 @@ pub fn closing(outcome: Outcome, asked: Size?) -> Text {
   tally = "{outcome.sweeps.with_noun("sweep", "sweeps")}, "
     + "{outcome.readings.with_noun("reading", "readings")} of the poem, "
     + "{outcome.skipped.with_commas()} skipped while stopped."
-  served = if asked is some(count) { "\n{progress_text(outcome.requests, count)}" } else { "" }
+  served = if request_count is some(count) {
+    "\n{progress_text(outcome.requests, count)}"
+  } else {
+    ""
+  }
+
   version = if outcome.requests.is_revised { "revised" } else { "written" }
   ending = match outcome.ending {
     :never_stored(reason) => "The poem was never stored: {stop_text(reason)}.\n"
@@ -176,8 +181,8 @@ pub fn closing(outcome: Outcome, asked: Size?) -> Text {
   "{tally}{served}\n{ending}"
 }
 
-fn progress_text(progress: Progress, asked: Size) -> Text {
-  "{progress.done.with_commas()} of {asked.with_noun("request", "requests")} carried out, "
+fn progress_text(progress: Progress, request_count: Size) -> Text {
+  "{progress.done.with_commas()} of {request_count.with_noun("request", "requests")} carried out, "
     + "{progress.late.with_commas()} late."
 }
 

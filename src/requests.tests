@@ -68,10 +68,10 @@ test "a malformed line is named, with what's wrong" {
 
 expect "{Fault { line: 1000, problem: :unclosed }}" == "line 1000: the text has no closing quote"
 
-table Ending | bytes: Str {
-  lf         | "\n"
-  cr_lf      | "\r\n"
-  cr         | "\r"
+table LineEnding | bytes: Str {
+  lf             | "\n"
+  cr_lf          | "\r\n"
+  cr             | "\r"
 }
 
 table Padding | bytes: Str {
@@ -91,7 +91,7 @@ type Content =
   | write(TimeOfDay, address: u16, Spelling)
 
 // A line as its author sees it, whose editor may end it in CR alone.
-data Typed { before: Padding, content: Content, after: Padding, ending: Ending }
+data Typed { before: Padding, content: Content, after: Padding, ending: LineEnding }
 
 fn spell_time(time: TimeOfDay) -> Text { "{(time / 60).zero_pad(2)}:{(time % 60).zero_pad(2)}" }
 

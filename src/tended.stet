@@ -20,13 +20,13 @@ pub fn run(
   proved require in_order(requests) and all_fit(requests, poem, controller.store.bits.size / 8)
 
   // Whatever the weather, every request and every reading finds the poem with all earlier writes.
-  claim before queue.carry_out(asked, _) {
-    holds(asked.store.bits, 0, revised(poem, requests, queue.carry_out.calls.size))
+  claim before queue.carry_out(given, _) {
+    holds(given.store.bits, 0, revised(poem, requests, queue.carry_out.calls.size))
   }
 
-  claim before read_whole(reader, size) {
+  claim before read_whole(given, size) {
     so_far = revised(poem, requests, queue.carry_out.calls.size)
-    size == so_far.size and holds(reader.store.bits, 0, so_far)
+    size == so_far.size and holds(given.store.bits, 0, so_far)
   }
 
   spec final = revised(poem, requests, requests.size)
@@ -44,8 +44,8 @@ pub fn run(
   }
 
   // None is put off. A controller that's driving has carried out all that are due by the reading.
-  claim before read_whole(reader, _) {
-    if reader.state is :driving(_) {
+  claim before read_whole(given, _) {
+    if given.state is :driving(_) {
       is_done_until(requests, queue.carry_out.calls.size, Controller.tick.calls.size)
     }
   }

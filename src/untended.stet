@@ -18,16 +18,14 @@ spec fn is_dawn_drive(drive: Drive) -> Bool {
     }
 }
 
-// Whether the cores are as warm as this minute's weather, and the currents are still the dawn's.
-spec fn is_as_asked(cores: Plane, weather: Weather, drive: Drive) -> Bool {
-  read_whole.calls.size <= day_minutes
-    and cores.temperature == weather.at(read_whole.calls.size)
-    and is_dawn_drive(drive)
+// Whether the cores are as warm as this minute's weather.
+spec fn has_met_weather(cores: Plane, weather: Weather) -> Bool {
+  read_whole.calls.size <= day_minutes and cores.temperature == weather.at(read_whole.calls.size)
 }
 
 // Whether nothing but the temperature has changed since the last reading, or since the poem was
 // stored if there's been none.
-spec fn is_as_left(cores: Plane) -> Bool {
+spec fn is_untouched_since_reading(cores: Plane) -> Bool {
   if memory.read called {
     last memory.read(left, _, _, _) returned _
       and left.bits == cores.bits
@@ -69,12 +67,17 @@ pub fn run(
   }
 
   // The cores meet each minute's weather in turn, and are always driven with the dawn's currents.
-  claim before memory.read(cores, _, _, drive) { is_as_asked(cores, weather, drive) }
-  claim before memory.write(cores, _, _, drive) { is_as_asked(cores, weather, drive) }
+  claim before memory.read(cores, _, _, drive) {
+    has_met_weather(cores, weather) and is_dawn_drive(drive)
+  }
+
+  claim before memory.write(cores, _, _, drive) {
+    has_met_weather(cores, weather) and is_dawn_drive(drive)
+  }
 
   // They're the woven cores, left as the last call left them.
   claim before store_poem(cores, _, _) { cores.grades == old weave.store.grades }
-  claim before Queue.serve_untended(_, cores, _, _, _) { is_as_left(cores) }
+  claim before Queue.serve_untended(_, cores, _, _, _) { is_untouched_since_reading(cores) }
   claim before read_whole(cores, _, _) {
     Queue.serve_untended.calls.size == read_whole.calls.size + 1
       and last Queue.serve_untended(_, left, _, _, _) returned _
@@ -131,7 +134,7 @@ pub fn run(
     invariant pending.requests == requests and pending.original == poem
     invariant pending.progress.done == queue.carry_out_untended.calls.size
     invariant is_done_until(requests, pending.progress.done, minute)
-    invariant is_as_left(store)
+    invariant is_untouched_since_reading(store)
     invariant minute == 0 or (last read_whole returned reading and reading == pending.poem)
     invariant has_margin(store, weather.dawn, drive, allowance)
     invariant if is_mild { holds(store.bits, 0, pending.poem) }
