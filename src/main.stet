@@ -79,7 +79,7 @@ fn main() -> u8 {
   claim before read_requests(file, poem, capacity) {
     any cli.read<Options> returned options { file == options.requests }
       and any read_poem returned given { given == poem }
-      and any loom.weave returned weave { capacity == weave.store.bits.size / 8 }
+      and any loom.weave returned weave { capacity == weave.store.capacity() }
   }
 
   claim before loom.weave(seed, _) {
@@ -126,7 +126,7 @@ fn main() -> u8 {
   poem = read_poem(options.poem) catch e { return io.report(2, "attic: {e}") }
 
   weave = loom.weave(options.seed, poem.size)
-  requests = read_requests(options.requests, poem, weave.store.bits.size / 8) catch e {
+  requests = read_requests(options.requests, poem, weave.store.capacity()) catch e {
     return io.report(2, "attic: {e}")
   }
 

@@ -48,6 +48,13 @@ pub fn Plane.new(take grades: List<Grade>) -> Plane {
   Plane { grades, bits, temperature: 200, softest }
 }
 
+// How many bytes the cores can hold.
+pub fn Plane.capacity(self) -> Size {
+  claim 8 * result <= @bits.size < 8 * (result + 1)  // Other claims rely on this function.
+
+  @bits.size / 8
+}
+
 pub fn Plane.set_temperature(edit self, temperature: Temperature) { @temperature = temperature }
 
 // Whether a core switches on both half currents together and on neither alone, and would still do

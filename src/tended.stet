@@ -17,7 +17,7 @@ pub fn run(
   on_event: fn(Minute, Temperature, Event),
 ) -> Outcome {
   require controller.store.bits.size >= 8 * poem.size, controller.state is :stopped(:not_swept)
-  proved require in_order(requests) and all_fit(requests, poem, controller.store.bits.size / 8)
+  proved require in_order(requests) and all_fit(requests, poem, controller.store.capacity())
 
   // Whatever the weather, every request and every reading finds the poem with all earlier writes.
   claim before queue.carry_out(given, _) {
@@ -113,10 +113,10 @@ pub fn run(
   }
 
   var sweeps: Size = 0, readings: Size = 0, skipped: Size = 0
-  var pending = Queue(poem, requests, proof_only(controller.store.bits.size / 8))
+  var pending = Queue(poem, requests, proof_only(controller.store.capacity()))
   for minute in 0..day_minutes + 1 {
     invariant controller.store.bits.size >= 8 * poem.size
-    invariant controller.store.bits.size / 8 == pending.capacity
+    invariant controller.store.capacity() == pending.capacity
     invariant pending.requests == requests and pending.original == poem
     invariant minute == 0 or holds(controller.store.bits, 0, pending.poem)
     invariant pending.progress.done == queue.carry_out.calls.size

@@ -47,7 +47,7 @@ pub fn run(
 ) -> Outcome {
   require weave.store.bits.size >= 8 * poem.size
   proved require stands_for(weave.patch, weave.store)
-  proved require in_order(requests) and all_fit(requests, poem, weave.store.bits.size / 8)
+  proved require in_order(requests) and all_fit(requests, poem, weave.store.capacity())
 
   // The poem is stored on any cool morning, just once, and before any request or reading.
   claim if weather.dawn < cool_limit(allowance) { result.ending is not :never_stored(_) }
@@ -126,11 +126,11 @@ pub fn run(
 
   var store = copy controller.store
   store_poem(edit store, poem, drive)
-  var pending = Queue(poem, requests, proof_only(store.bits.size / 8))
+  var pending = Queue(poem, requests, proof_only(store.capacity()))
   for minute in 0..day_minutes + 1 {
     invariant read_whole.calls.size == minute and minute <= day_minutes
     invariant Queue.serve_untended.calls.size == minute
-    invariant store.bits.size / 8 == pending.capacity
+    invariant store.capacity() == pending.capacity
     invariant pending.requests == requests and pending.original == poem
     invariant pending.progress.done == queue.carry_out_untended.calls.size
     invariant is_done_until(requests, pending.progress.done, minute)
