@@ -3,11 +3,12 @@ must not panic
 
 import cli
 import io
-import ./controller { Controller, Minutes, Sweep }
-import ./day
-import ./loom
+import ./controller { Controller, Minutes }
+import ./day { Ending, Outcome }
+import ./loom { Weave, stands_for }
 import ./margin { Allowance }
 import ./plane { Plane, Temperature }
+import ./printer { Printer }
 import ./queue { Event }
 import ./report
 import ./requests { Request, all_fit, in_order }
@@ -44,14 +45,14 @@ Options is cli.Cli {
   allowance as "--allowance MA"
 }
 
-table exit_code(ending: day.Ending) -> u8 {
+table exit_code(ending: Ending) -> u8 {
   :intact(_)       => 0
   :damaged(_, _)   => 1
   :never_stored(_) => 3
 }
 
 // The exit codes that README.md promises.
-spec fn is_exit_for(code: Int, ending: day.Ending) -> Bool {
+spec fn is_exit_for(code: Int, ending: Ending) -> Bool {
   (code == 0) == (ending is :intact(_))
     and (code == 1) == (ending is :damaged(_, _))
     and (code == 3) == (ending is :never_stored(_))
@@ -131,43 +132,34 @@ fn main() -> u8 {
   }
 
   weather = Weather(options.seed, 10 * options.dawn, 10 * options.peak)
-  Console.print(report.opening(poem.size, weave, weather))
-  if not options.brief { Console.print(report.legend) }
-  Console.print("")
+  var printer = Printer(options.brief)
+  printer.print_opening(poem.size, weave, weather)
+  outcome = run_day(options, poem, requests, weave, weather, (minute, temperature, event) => {
+    printer.print_event(minute, temperature, event)
+  })
 
-  var is_after_blank_line = true
-  outcome = if options.untended {
-    untended.run(
-      poem,
-      requests,
-      weave,
-      options.allowance,
-      weather,
-      (minute, temperature, event) => {
-        is_after_blank_line = print_event(minute, temperature, event, options.brief)
-      },
-    )
-  } else {
-    var controller = Controller(weave, options.period, options.allowance)
-    tended.run(poem, requests, edit controller, weather, (minute, temperature, event) => {
-      is_after_blank_line = print_event(minute, temperature, event, options.brief)
-    })
-  }
-
-  if not is_after_blank_line { Console.print("") }
-  Console.print(
-    report.closing(outcome, options.requests.map(_ => Size(requests.size))).trim_suffix("\n")
-  )
+  printer.print_closing(outcome, options.requests.map(_ => Size(requests.size)))
   exit_code(outcome.ending)
 }
 
-// Returns whether it ended with a blank line, as a plot does.
-fn print_event(minute: Minute, temperature: Temperature, event: Event, is_brief: Bool) -> Bool {
-  Console.print(report.event_line(minute, temperature, event))
-  if is_brief { return false }
-  :swept(sweep) = event else return false
-  Console.print(report.plot(sweep))
-  true
+fn run_day(
+  options: Options,
+  poem: [u8],
+  requests: [Request],
+  take weave: Weave,
+  weather: Weather,
+  on_event: fn(Minute, Temperature, Event),
+) -> Outcome {
+  require weave.store.bits.size >= 8 * poem.size
+  proved require stands_for(weave.patch, weave.store)
+  proved require in_order(requests) and all_fit(requests, poem, weave.store.capacity())
+
+  if options.untended {
+    untended.run(poem, requests, weave, options.allowance, weather, on_event)
+  } else {
+    var controller = Controller(weave, options.period, options.allowance)
+    tended.run(poem, requests, edit controller, weather, on_event)
+  }
 }
 
 fn read_poem(file: cli.File?) -> List<u8> {

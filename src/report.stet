@@ -124,7 +124,7 @@ pub fn plot(sweep: Sweep) -> Text {
     if is_labeled(row) { labels = "{labels.pad_end(2 * row)}{current_at(row)}" }
   }
 
-  out + "        +{ticks}\n  row mA {labels}\n"
+  out + "        +{ticks}\n  row mA {labels}"
 }
 
 fn is_labeled(level: shmoo.Level) -> Bool { current_at(level) % 50 == 0 }
