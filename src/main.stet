@@ -119,9 +119,8 @@ fn main() -> u8 {
       or any untended.run returned outcome { outcome == reported }
   }
 
-  claim is_refused() or any report.closing returned text {
-    last Console.print(line) returned _ and line == text.trim_suffix("\n")
-  }
+  claim is_refused()
+    or any report.closing returned text { last Console.print(line) returned _ and line == text }
 
   options = cli.read<Options>("attic", reject_repeats: true) catch e { return cli.report(e) }
   poem = read_poem(options.poem) catch e { return io.report(2, "attic: {e}") }

@@ -27,7 +27,7 @@ pub fn Printer.print_event(edit self, minute: Minute, temperature: Temperature, 
 
 pub fn Printer.print_closing(edit self, outcome: Outcome, request_count: Size?) {
   @end_paragraph()
-  @print(report.closing(outcome, request_count).trim_suffix("\n"))
+  @print(report.closing(outcome, request_count))
 }
 
 fn Printer.print(edit self, text: Str) {

@@ -1,4 +1,4 @@
-// Words the day's events, and draws the shmoo plots.
+// Words the day's events, and draws the shmoo plots. Printing a text adds its last newline.
 import printf
 import ./controller { State, Stop, Sweep, restart_margin }
 import ./day { Outcome }
@@ -155,7 +155,7 @@ fn middle_of(state: State) -> Middle? {
 // `request_count` is none if there was no file of requests.
 pub fn closing(outcome: Outcome, request_count: Size?) -> Text {
   // A day that ends without the poem says why, in its last line.
-  claim if outcome.ending is :never_stored(reason) { result.ends_with(": {stop_text(reason)}.\n") }
+  claim if outcome.ending is :never_stored(reason) { result.ends_with(": {stop_text(reason)}.") }
 
   // Any other day ends by quoting the reading that it was judged on.
   claim if outcome.ending is :intact(reading) | :damaged(_, reading) {
@@ -173,9 +173,9 @@ pub fn closing(outcome: Outcome, request_count: Size?) -> Text {
 
   version = if outcome.requests.is_revised { "revised" } else { "written" }
   ending = match outcome.ending {
-    :never_stored(reason) => "The poem was never stored: {stop_text(reason)}.\n"
-    :intact(reading) => "At dawn, the poem reads as it was {version}:\n\n{quoted(reading)}"
-    :damaged(minute, reading) => "At {clock(minute)}, the poem is DAMAGED:\n\n{quoted(reading)}"
+    :never_stored(reason) => "The poem was never stored: {stop_text(reason)}."
+    :intact(reading) => "At dawn, the poem reads as it was {version}:\n{quoted(reading)}"
+    :damaged(minute, reading) => "At {clock(minute)}, the poem is DAMAGED:\n{quoted(reading)}"
   }
 
   "{tally}{served}\n{ending}"
@@ -186,12 +186,13 @@ fn progress_text(progress: Progress, request_count: Size) -> Text {
     + "{progress.late.with_commas()} late."
 }
 
-// The cores can hold any bytes, and some of those would command the terminal.
+// Starts a new line for each of the reading's, so an empty reading adds none. The cores can hold
+// any bytes, and those that would command the terminal are replaced.
 fn quoted(reading: [u8]) -> Text {
   var out = ""
   for line in reading.utf8_lossy().lines() {
-    if not line.is_empty() { out.add("    ") }
-    out.add("{printf.replace_control_chars(line.replace("\t", "    "))}\n")
+    out.add(if line.is_empty() { "\n" } else { "\n    " })
+    out.add(printf.replace_control_chars(line.replace("\t", "    ")))
   }
 
   out

@@ -127,15 +127,15 @@ test "every count in the tally has a comma from 1,000 up" {
 }
 
 test "a poem keeps its own spaces and blank lines" {
-  expect quoted("\n  a  b \n \n\n") == "\n      a  b \n     \n\n"
+  expect quoted("\n  a  b \n \n\n") == "\n\n      a  b \n     \n"
 }
 
 test "a quoted poem drops a leading byte order mark, and replaces a direction mark" {
-  expect quoted("\u{feff}a\u{202e}b") == "    a�b\n"
+  expect quoted("\u{feff}a\u{202e}b") == "\n    a�b"
 }
 
 test "a poem can't command the terminal" {
-  expect quoted(concat(["é\tb\r\n\n", [0x1b, 0xff], "[2J"])) == "    é    b\n\n    ��[2J\n"
+  expect quoted(concat(["é\tb\r\n\n", [0x1b, 0xff], "[2J"])) == "\n    é    b\n\n    ��[2J"
 }
 
 test "no bytes of a quoted poem are unsafe to print" (bytes: List<u8>, text: Text) {
