@@ -7,7 +7,7 @@ import ./controller { Controller, Minutes }
 import ./day { Ending, Outcome }
 import ./loom { Weave, stands_for }
 import ./margin { Allowance }
-import ./plane { Plane, Temperature }
+import ./plane { Temperature }
 import ./printer { Printer }
 import ./queue { Event }
 import ./report
@@ -58,14 +58,6 @@ spec fn is_exit_for(code: Int, ending: Ending) -> Bool {
     and (code == 3) == (ending is :never_stored(_))
 }
 
-// Whether a day is given the very poem, requests, cores and weather that main prepared.
-spec fn is_as_prepared(poem: [u8], requests: [Request], store: Plane, weather: Weather) -> Bool {
-  any read_poem returned given { given == poem }
-    and any read_requests returned listed { listed == requests }
-    and any loom.weave returned weave { identical(weave.store, store) }
-    and any Weather.new returned made { identical(made, weather) }
-}
-
 // Whether the command line or one of its files was refused.
 spec fn is_refused() -> Bool {
   cli.read<Options> failed _ or read_poem failed _ or read_requests failed _
@@ -93,34 +85,41 @@ fn main() -> u8 {
     }
   }
 
-  claim before tended.run(poem, requests, controller, weather, _) {
-    any cli.read<Options> returned options {
-      not options.untended
-        and controller.period == options.period
-        and controller.allowance == options.allowance
-    } and is_as_prepared(poem, requests, controller.store, weather)
+  // It's given the very options, poem, requests, cores and weather that were prepared.
+  claim before run_day(options, poem, requests, weave, weather, _) {
+    any cli.read<Options> returned chosen { chosen == options }
+      and any read_poem returned given { given == poem }
+      and any read_requests returned listed { listed == requests }
+      and any loom.weave returned woven { identical(woven, weave) }
+      and any Weather.new returned made { identical(made, weather) }
   }
 
-  claim before untended.run(poem, requests, weave, allowance, weather, _) {
-    any cli.read<Options> returned options { options.untended and allowance == options.allowance }
-      and is_as_prepared(poem, requests, weave.store, weather)
-  }
+  claim never uses tended.run except [run_day]
+  claim never uses untended.run except [run_day]
 
   // The exit code tells the truth about it, and only bad input keeps it from being run.
-  claim tended.run called or untended.run called or is_refused()
+  claim run_day called or is_refused()
   claim if read_poem failed _ or read_requests failed _ { result == 2 }
-  claim before Console.print { read_requests returned _ or cli.read<Options> failed _ }
-  claim every tended.run returned outcome { is_exit_for(result, outcome.ending) }
-  claim every untended.run returned outcome { is_exit_for(result, outcome.ending) }
+  claim every run_day returned outcome { is_exit_for(result, outcome.ending) }
 
-  // So does the closing text, which is about that day and is the last thing printed.
-  claim before report.closing(reported, _) {
-    any tended.run returned outcome { outcome == reported }
-      or any untended.run returned outcome { outcome == reported }
+  // So does the closing text, which is about that day.
+  claim is_refused() or Printer.print_closing called
+  claim before Printer.print_closing(_, reported, _) {
+    any run_day returned outcome { outcome == reported }
   }
 
-  claim is_refused()
-    or any report.closing returned text { last Console.print(line) returned _ and line == text }
+  // Only a refused command line prints without the one printer, which is made once the files are
+  // accepted. The closing text uses it up, and so is the last thing printed.
+  claim before cli.read<Options> { Printer.new never called }
+  claim before cli.report { cli.read<Options> failed _ and Printer.new never called }
+  claim before Printer.new { read_requests returned _ and Printer.new never called }
+  claim never uses Console.print except [
+    cli.read,
+    cli.report,
+    Printer.print_opening,
+    Printer.print_event,
+    Printer.print_closing,
+  ]
 
   options = cli.read<Options>("attic", reject_repeats: true) catch e { return cli.report(e) }
   poem = read_poem(options.poem) catch e { return io.report(2, "attic: {e}") }
@@ -149,9 +148,31 @@ fn run_day(
   weather: Weather,
   on_event: fn(Minute, Temperature, Event),
 ) -> Outcome {
-  require weave.store.bits.size >= 8 * poem.size
+  proved require weave.store.bits.size >= 8 * poem.size
   proved require stands_for(weave.patch, weave.store)
   proved require in_order(requests) and all_fit(requests, poem, weave.store.capacity())
+
+  // It runs one day, of the kind that the options choose, and returns that day's outcome.
+  claim tended.run.calls.size + untended.run.calls.size == 1
+  claim last tended.run returned result or last untended.run returned result
+  claim before tended.run(given, listed, controller, met, _) {
+    not options.untended
+      and controller.period == options.period
+      and controller.allowance == options.allowance
+      and identical(controller.store, old weave.store)
+      and given == poem
+      and listed == requests
+      and identical(met, weather)
+  }
+
+  claim before untended.run(given, listed, woven, allowance, met, _) {
+    options.untended
+      and allowance == options.allowance
+      and identical(woven, old weave)
+      and given == poem
+      and listed == requests
+      and identical(met, weather)
+  }
 
   if options.untended {
     untended.run(poem, requests, weave, options.allowance, weather, on_event)

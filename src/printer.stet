@@ -7,7 +7,8 @@ import ./queue { Event }
 import ./report
 import ./weather { Minute, Weather }
 
-pub type Printer { is_brief: Bool, is_after_blank_line: Bool }
+// It's unique so that nothing can be printed with it after the closing text.
+pub unique type Printer { is_brief: Bool, is_after_blank_line: Bool }
 
 pub fn Printer.new(is_brief: Bool) -> Printer { Printer { is_brief, is_after_blank_line: false } }
 
@@ -25,7 +26,10 @@ pub fn Printer.print_event(edit self, minute: Minute, temperature: Temperature, 
   }
 }
 
-pub fn Printer.print_closing(edit self, outcome: Outcome, request_count: Size?) {
+pub fn Printer.print_closing(take self, outcome: Outcome, request_count: Size?) {
+  claim before report.closing(reported, _) { reported == outcome }
+  claim any report.closing returned text { last Console.print(line) returned _ and line == text }
+
   @end_paragraph()
   @print(report.closing(outcome, request_count))
 }
