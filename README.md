@@ -1,26 +1,50 @@
 # Core Memory in the Attic
 
 Someone wove a core memory, stored a poem in it, and left it in an attic on a hot day. `attic`
-simulates the cores and runs their controller from one dawn to the next. Every half hour the
-controller sweeps both drive currents over a test patch, prints a shmoo plot, and moves to the
-middle of the passing region. When too little margin remains it stops, says why, and waits for the
-evening.
+simulates the memory from one dawn to the next, and runs the controller that has to keep the poem
+safe.
+
+*Core memory* is how early computers remembered. Each bit is a tiny magnetic ring, called a core,
+that's threaded where a row wire crosses a column wire. A core flips when the current through it
+reaches its *threshold*. To flip just one, the controller sends a *half current* along its row and
+another along its column. Either is too weak alone, so only the core that gets both flips. Reading a
+core clears it, so the controller then writes it back.
+
+Currents that are too weak miss the chosen core, and ones that are too strong flip others along the
+wires. The *margin* is how far both currents could stray, in milliamps (mA), and still work.
+Thresholds fall as the cores warm, so the currents that work at dawn would spoil the poem by noon.
+
+So every half hour the controller makes a *sweep*. It tries pairs of currents on a spare *test patch*
+of cores, and moves to the middle of those that work. If the margin is under a *safety allowance*, it
+stops, says why, and waits for the attic to cool. The cores need no current to keep the poem.
+
+## Running a day
+Build the program, and run a day with the built-in poem:
 
     stet build -o tmp/attic
+    tmp/attic --brief
 
-    tmp/attic                                      # the whole day, with 49 plots
-    tmp/attic --brief                              # a line for each sweep
-    tmp/attic --brief --untended --seed 2          # never retune, and see the poem spoil
-    tmp/attic SPEC.md --peak 45 --every 60         # your own poem, on a milder day
-    tmp/attic --brief --requests requests.txt      # read and revise the poem during the day
-    tmp/attic --brief --allowance 30               # accept less margin, and work all afternoon
-
-Some of the lines from `--brief`:
+It prints a line for each sweep, and ends with a tally and the poem. These are some of its lines:
 
     06:00  18.0 °C  driving at row 300 mA, column 300 mA, margin 80 mA
     10:00  38.9 °C  retuned to row 230 mA, column 230 mA, margin 50 mA
     14:00  60.5 °C  STOPPED: margin 30 mA is under the 40 mA safety allowance
     18:30  47.3 °C  RESTARTED at row 210 mA, column 210 mA, margin 50 mA
+
+    49 sweeps, 1,171 readings of the poem, 270 skipped while stopped.
+    At dawn, the poem reads as it was written:
+
+A *reading* is a check of the whole poem. One is due each minute, which makes 1,441 with both dawns.
+
+Here are some other days to try:
+
+    tmp/attic                                # Draw a plot of each sweep.
+    tmp/attic SPEC.md --peak 45 --every 60   # Keep any file as the poem, on a milder day.
+    tmp/attic --brief --allowance 30         # Accept less margin, and work all afternoon.
+    tmp/attic --brief --untended --seed 2    # Never retune, and see the poem spoil.
+
+An *untended* day shows what the controller is for. It keeps the dawn's currents, ends at the first
+wrong reading, and prints that. Every other day is *tended*.
 
 `--help` lists the options. One that takes a value may be given only once, and a repeat is refused,
 even with the same value. `--brief` and `--untended` may be repeated.
@@ -30,28 +54,67 @@ option, an unreadable file or a faulty request, and 3 if the dawn had too little
 If the output can't be written, as on a full disk, a day that would have exited with 0 exits with
 101, and any other keeps its 1 or 3. A closed pipe ends any day with 141.
 
-The default day takes about a tenth of a second, and a day with a poem of 100 KB about eight
-seconds. `--untended` can be much slower if the heat doesn't spoil the poem, as when its bits are
-all the same: 100 KB of those can take two minutes.
+## Reading a shmoo plot
+A *shmoo plot* shows which pairs of currents worked in a sweep. This is the first one that
+`tmp/attic` prints:
 
-## Requests
-`--requests FILE` reads and writes the poem at the times that you choose, one request to a line:
+    06:00  18.0 °C  driving at row 300 mA, column 300 mA, margin 80 mA
+      column mA
+        400 + . . . . . . . . . . . . . . . . . . . . . . . . . . . . . . . .
+            | . . . . . . . . . . . . . . . . . . . . . . . . . . . . . . . .
+            | * * * * * * * * * * * * * # # # # # # # # # # # # # # # # # . .
+            | * * * * * * * * * * * * * # # # # # # # # # # # # # # # # # . .
+            | * * * * * * * * * * * * * # # # # # # # # # # # # # # # # # . .
+        350 + * * * * * * * * * * * * * # # # # # # # # # # # # # # # # # . .
+            | . * * * * * * * * * * * * # # # # # # # # # # # # # # # # # . .
+            | . . * * * * * * * * * * * # # # # # # # # # # # # # # # # # . .
+            | . . . * * * * * * * * * * # # # # # # # # # # # # # # # # # . .
+            | . . . . * * * * * * * * * # # # # # # # # # # # # # # # # # . .
+        300 + . . . . . * * * * * * * * # # # # # # # # @ # # # # # # # # . .
+            | . . . . . . * * * * * * * # # # # # # # # # # # # # # # # # . .
+            | . . . . . . . * * * * * * # # # # # # # # # # # # # # # # # . .
+            | . . . . . . . . * * * * * # # # # # # # # # # # # # # # # # . .
+            | . . . . . . . . . * * * * # # # # # # # # # # # # # # # # # . .
+        250 + . . . . . . . . . . * * * # # # # # # # # # # # # # # # # # . .
+            | . . . . . . . . . . . * * # # # # # # # # # # # # # # # # # . .
+            | . . . . . . . . . . . . * # # # # # # # # # # # # # # # # # . .
+            | . . . . . . . . . . . . . # # # # # # # # # # # # # # # # # . .
+            | . . . . . . . . . . . . . . * * * * * * * * * * * * * * * * . .
+        200 + . . . . . . . . . . . . . . . * * * * * * * * * * * * * * * . .
+            | . . . . . . . . . . . . . . . . * * * * * * * * * * * * * * . .
+            | . . . . . . . . . . . . . . . . . * * * * * * * * * * * * * . .
+            | . . . . . . . . . . . . . . . . . . * * * * * * * * * * * * . .
+            | . . . . . . . . . . . . . . . . . . . * * * * * * * * * * * . .
+        150 + . . . . . . . . . . . . . . . . . . . . * * * * * * * * * * . .
+            | . . . . . . . . . . . . . . . . . . . . . * * * * * * * * * . .
+            | . . . . . . . . . . . . . . . . . . . . . . * * * * * * * * . .
+            | . . . . . . . . . . . . . . . . . . . . . . . * * * * * * * . .
+            | . . . . . . . . . . . . . . . . . . . . . . . . * * * * * * . .
+        100 + . . . . . . . . . . . . . . . . . . . . . . . . . * * * * * . .
+            | . . . . . . . . . . . . . . . . . . . . . . . . . . * * * * . .
+            +---+---------+---------+---------+---------+---------+---------+
+      row mA   100       150       200       250       300       350       400
 
-    # A time, a word, a byte's address, and then a length or a text.
+The row's current runs to the right and the column's runs upward, each from 90 to 400 mA in steps of
+10 mA. A `.` is a pair that failed, and every other mark is a pass. The passes make a triangle, which
+the plot's edges cut short here. Above it or to its right, one half current is strong enough to flip
+a core alone. Below its slope, the two together are too weak.
+
+The `#` marks are the largest square of passes, and the `@` at its center is the pair that the
+controller chose. The square reaches eight steps each way, so the margin is 80 mA. The edge of the
+plot counts as a failure. As the attic warms, the triangle shrinks and slides to the lower left.
+While the controller is stopped, there's no `@`.
+
+## Reading and revising the poem
+`--requests FILE` reads and writes the poem at times that you choose. Each line has a time, `read` or
+`write`, the address of a byte, and then a length or a text:
+
+    cat > tmp/requests.txt <<'END'
+    # Read one word of the title, and later change it.
     09:15 read 9 5
     14:10 write 9 "Rings"
-
-Text stands for its own bytes, with the escapes `\n`, `\"`, `\\` and `\xHH`. Requests go in order of
-time, from 06:00 round to 05:59, and ties go in the file's order. A read has to lie inside the poem
-as earlier requests leave it. A write starts inside it or right at its end, and may lengthen it to
-fill the cores that were woven.
-
-Lines end in LF or CR LF, and CR alone doesn't end one. So that it can't hide a request, a comment
-may have nothing but whitespace after a CR. A CR inside quoted text stands for itself. One
-UTF-8 byte order mark at the very start of the file is ignored, and changes no line's number.
-Anywhere else it's three ordinary bytes.
-
-A line that breaks these rules is named before anything is printed.
+    END
+    tmp/attic --brief --requests tmp/requests.txt
 
 While the controller is stopped, requests wait in order for the restart:
 
@@ -59,142 +122,103 @@ While the controller is stopped, requests wait in order for the restart:
     14:10  60.7 °C  write of 5 bytes at 9 waits: margin 30 mA is under the 40 mA safety allowance
     18:30  47.3 °C  wrote 5 bytes at 9, 8 cores flipped (asked at 14:10)
 
-With `--untended` they never wait, whatever harm they do. 10,000 requests on the built-in poem take
-under half a second while the currents work. Once they don't, each pulse flips cores all along its
-wires, so 10,000 untended requests for the whole memory, all in one hot minute, can take 25 seconds.
+On an untended day they never wait, whatever harm they do. Only readings are judged, so a requested
+read can come back wrong on such a day without ending it.
 
-## The safety allowance
-`--allowance MA` is the margin that a sweep has to find for the memory to be driven: 10, 20, 30, 40,
-50 or 60 mA, and 40 by default. The poem is stored if the dawn's sweep finds that much, and the
-controller stops when a sweep finds less. It restarts with 10 mA more, or with just the allowance at
-the closing dawn. With `--untended`, the allowance decides only whether the poem is stored. The
-reasons give the numbers that apply, so with `--allowance 30` they read:
+Requests are made in order of time, from 06:00 round to 05:59, and ties go in the file's order. If a
+line breaks one of these rules, it's named, and the day isn't run:
+- A read has to lie inside the poem as earlier requests leave it. A write starts inside it or right
+  at its end, and may lengthen it to fill the cores that were woven.
+- Text stands for its own bytes, with the escapes `\n`, `\"`, `\\` and `\xHH`.
+- Lines end in LF or CR LF, and CR alone doesn't end one. So that it can't hide a request, a comment
+  may have nothing but whitespace after a CR. A CR inside quoted text stands for itself.
+- One UTF-8 byte order mark at the very start of the file is ignored, and changes no line's number.
+  Anywhere else it's three ordinary bytes.
 
-    margin 20 mA is under the 30 mA safety allowance
-    margin 30 mA is under the 40 mA needed to restart
+## When the controller sweeps, stops and restarts
+`--allowance` may be 10, 20, 30, 40, 50 or 60 mA, and is 40 by default. The poem is stored if the
+dawn's sweep finds that much margin, which is all that the allowance decides on an untended day. On a
+tended one, the controller stops when a sweep finds less. It goes on sweeping, and restarts when it
+finds 10 mA more than the allowance, or just the allowance at the closing dawn.
 
-No allowance puts a tended poem at risk. A margin of 10 mA wouldn't last for the usual 5 °C between
-sweeps, so a controller that's driving with that little also sweeps after 2.5 °C of warming.
+Besides its schedule, it makes an "early sweep" once the attic is 5 °C warmer or cooler than at the
+last one. While it's driving with a margin of only 10 mA, 2.5 °C of warming is enough. If it's
+stopped at the closing dawn and no sweep is due, it makes a "last sweep" before the final reading.
 
 ## The model
-- **Cores** are woven in mats of 64 by 64, as many as the poem needs. Each switches at 400 ± 30 mA at
-  20 °C, and 4 mA sooner for each degree warmer. Below its threshold, a core doesn't change at all.
-- **The working margin** is where the two half currents together switch the hardest core, and neither
-  alone switches the softest. That's the triangle in each plot. It shrinks as the attic warms.
-- **The test patch** has 256 cores on wires of their own, including a match for the memory's softest
-  and hardest. The controller learns about cores only by pulsing them.
-- **The middle** is the center of the largest square of passes, and its margin is how far both
-  currents could stray inside that square.
-- **The weather** climbs from 18 °C at 06:00 to 62 °C at 15:00, with a few clouds, and cools all
-  night. The controller also sweeps early if its thermometer has moved 5 °C since the last sweep.
-- **The closing dawn** is as cool as the first. A controller that's stopped then sweeps before that
-  minute's reading. If no sweep was due anyway, its line ends with "(last sweep)". Either way,
-  the allowance restarts it.
+- The cores are woven in mats of 64 by 64, as many as the poem needs. Each has a threshold of
+  400 ± 30 mA at 20 °C, which falls by 4 mA a degree. Below its threshold, a core doesn't change.
+- The test patch has 256 cores on wires of their own. Two of them match the memory's lowest and
+  highest thresholds, and the others may be more extreme. So a stop can come a little before the
+  memory needs it: `--dawn 56 --peak 56` refuses a poem that the memory itself has the margin for.
+- A margin counts only as far as the plot's edge. So above 85 °C, a stop's reason can understate the
+  real margin, and `--allowance 10` can refuse a poem although the cores have that much.
+- By default the attic climbs from 18 °C at 06:00 to 62 °C at 15:00, with a few clouds, and cools all
+  night. The closing dawn is always as cool as the first.
+
+The default day takes about a tenth of a second, and one with a poem of 100 KB about eight seconds.
+10,000 requests on the built-in poem take under half a second. An untended day can be far slower
+once its currents stop working, since each pulse then flips cores all along its wires. A poem of
+100 KB whose bits are all the same can take two minutes, and 10,000 requests for the whole memory in
+one hot minute can take 25 seconds.
 
 ## What's proved
-These hold for every poem, seed, allowance, file of requests and sequence of temperatures that the
-model allows. Below the *cool limit*, even the worst cores have the allowance. It's 55 °C for 40 mA,
-and moves 10 °C for each 10 mA, from 85 °C for 10 mA to 35 °C for 60 mA. A *reading* is the check
-of the whole poem that's made each minute, as opposed to a read that you request.
+The compiler proves these promises for every poem, seed, allowance, schedule, file of requests and
+weather that the model allows. None of them relies on a check at run time.
 
-**The cores**
-- A threshold falls by 4 mA a degree. A pulse switches exactly the cores whose thresholds it reaches,
-  and is sensed only if one switched.
-- With currents inside the working margin, a read returns what's stored and leaves every core as it
-  was, and a write stores its bytes and changes no other core.
-- Each bit that's read comes from the sense wire, as its core is cleared.
+1. **Your poem comes back.** On a tended day, a poem that was stored is read back intact at the
+   closing dawn, with all your revisions, however hot the afternoon. The cores still hold it then.
+2. **Only your writes change it.** On such a day it's stored once, and each write changes only its
+   own cores. Every read comes from the cores, and gives the poem with all earlier writes applied.
+3. **No request is lost.** Unless the file is refused, each line that isn't blank or a comment gives
+   a request. If a tended day stores the poem, each is carried out exactly once, in order, at the
+   first minute from its time when the controller is driving.
+4. **The controller doesn't stop without cause.** It stops exactly when a sweep finds less than the
+   allowance, and never below 55 °C by default. That limit is 10 °C lower for each 10 mA more of
+   allowance, and 10 °C higher for each 10 mA less. A dawn below it always stores the poem.
+5. **The exit code tells the truth.** The command runs the day that you asked for, and exits with 0,
+   1 or 3 according to how it ended. A file that's refused gives 2, and nothing of the day is printed.
 
-**The controller**
-- It sweeps at these times and no others: on schedule; after 5 °C of drift; after 2.5 °C of warming,
-  if it's driving with a margin of 10 mA; and at the closing dawn, if it's stopped.
-- Sweeping and retuning pulse only the patch, and change no bit of the memory.
-- A sweep records a pass exactly where the currents work for every core of the patch.
-- It chooses the center of a largest square of passes, and the memory has at least that margin too.
-- It stops exactly when a sweep finds less than the allowance. It restarts exactly when one finds
-  10 mA more than the allowance, or just the allowance at the closing dawn. The reason that it
-  records is true of that sweep's plot, and has the allowance that you chose.
-- When a sweep finds no pass, no pair of currents from 90 to 400 mA works on the patch, even between
-  the plot's steps.
-- It never stops below the cool limit, and a sweep more than 10 °C below that always restarts it.
-- While it's stopped, it sends the memory no pulse, and refuses reads and writes with its reason.
-- Otherwise it reads and writes with the currents for which the last sweep found the whole allowance.
-  It pulses the memory's own cores at their present temperature, and undoes nothing.
-- Those currents always work. But drift between sweeps can use up to 20 mA of the allowance, so with
-  an allowance of 10 or 20 there may be nothing to spare.
+These are proved too, and `stet prove --list-claims` gives the exact words of every claim:
+- With currents that work, a read leaves every core as it was, and a write changes no other core.
+- A sweep pulses only the patch, and records a pass exactly where the currents work for all of it.
+- The controller chooses the center of a largest square of passes. The memory has that margin too,
+  and the currents still work until the next sweep, though drift can use up to 20 mA of the margin.
+- It sweeps and restarts just when this page says. While it's stopped it sends the memory no pulse,
+  and the reason that it records is true of its last sweep.
+- An untended day stores the poem on the same dawns, makes each request in its own minute, and ends
+  at the first wrong reading. None is wrong if the attic warms by at most 2.5 °C for each 10 mA of
+  the allowance.
+- The program's own code never panics.
 
-**A tended day**
-- The poem is stored once, before any request or reading. Each minute the cores then take the
-  weather's temperature, and unless the controller is stopped, the requests that are due are carried
-  out and the poem is read. The counts of requests carried out, and of readings made and skipped,
-  are exact.
-- If the poem is stored, every request is carried out exactly once, in order, at the first minute
-  from its time when the controller is driving. If it isn't, none is.
-- Every read and every reading comes from the cores, and gives the poem with all earlier writes
-  applied. Once it's stored, only requests write, and each changes only its addressed cores.
-- A poem that was stored is read back intact at the closing dawn, with all its revisions, however
-  hot the afternoon and whatever `--every` is. The cores still hold it afterwards.
-- The poem is stored exactly if the patch has the allowance at dawn, so always if the dawn is below
-  the cool limit. If the peak is too, no reading is skipped.
-
-**An untended day**
-- It stores the poem on just the same dawns as a tended day. It stores it once, and reads the same
-  cores each minute, with the currents that the dawn's sweep chose.
-- Until the day ends, each request is made once, in order, in its own minute and with those
-  currents. Nothing else writes, and no harm is undone.
-- It ends as damaged at the first reading that isn't the poem as revised so far, and as intact only
-  if all 1,441 were right. Requested reads aren't judged, so one can be wrong on an intact day.
-- No reading is wrong if the attic warms by at most 2.5 °C for each 10 mA of the allowance, which is
-  10 °C by default.
-
-**The command**
-- It runs a day unless the command line or one of its files is refused. The seed goes to both the
-  cores and the clouds, and `--dawn`, `--peak`, `--every`, `--allowance` and `--untended` choose
-  the day.
-- The poem is what was read from the named file, byte for byte, or else the built-in one. If the
-  file can't be read, the exit code is 2.
-- The day is given the requests that were parsed from the named file, in order of time and then of
-  line. They're accepted exactly if each fits the poem and the cores as the earlier ones leave them.
-  If the file is refused, the exit code is 2, and nothing of the day is printed.
-- No line is lost in parsing. Unless the file is refused, each line gives a request, apart from
-  blank ones and comments with nothing but whitespace after a CR. Those are never called malformed.
-  It's only tested that a well-formed line is accepted, that it becomes the request that it spells,
-  and that the faulty one is named.
-- The exit code is 0, 1 or 3 according to how the day ended. The last thing printed is that day's
-  closing text, which ends with the controller's reason or else quotes the last reading.
-- Its own code never panics.
-
-## Where the proofs stop
-- They're about this model. They rest on the patch holding cores as extreme as the memory's,
-  which is proved of the weaving, and on both planes being at one temperature.
-- A stop is judged on the patch, whose other cores may be more extreme than any in the memory. So it
-  can come a little before the memory itself needs it.
-- Only currents from 90 to 400 mA are swept, and a margin counts only as far as the plot's edge. So
-  above 85 °C, a stop's reason can understate the cores' real margin, and a poem can be refused with
-  `--allowance 10` although the cores have that much.
-- They cover little of what's printed. It's only tested that every sweep is shown, with the right
-  time, temperature and plot, and every request with its answer, its wait and its count of flipped
-  cores. So are the closing text's counts, including the late requests, its verdict of written,
-  revised or damaged, and how it words the reason and quotes the reading.
-- They don't cover time, running out of memory on a huge poem, or output that can't be written.
+The proofs are about this model, in which the patch and the memory are always at one temperature.
+They don't cover time, running out of memory on a huge poem, or output that can't be written.
 
 ## What's only tested
-All that a tended day prints is compared with a plain version, src/plain_day.tests, for the default
-day, a few extreme ones, and generated ones with any allowance and sweeps at least two hours apart,
-with and without requests. That covers the plots, the wording, the default of 40 mA, the count of
-sweeps, the drivers' currents, which of several equally wide squares is chosen, the requests' lines,
-and that unused cores hold 0. The plain version takes its cores and weather from the program.
+- **Nearly all that's printed is only tested.** That includes the drawn plots, the wording of the
+  reasons, each request's line, the tally and the quoted poem. Tended days are compared in full with
+  a separate plain version, which takes only its cores and weather from the program. They are the
+  default day, some extreme ones, and generated ones with sweeps at least two hours apart. Untended
+  days are checked by examples, and the words of each reason are tried on the patch's cores.
+- **That a line becomes the request that it spells is only tested,** on generated files. So is
+  accepting every well-formed line, and naming the faulty one.
+- **The rest is tested mostly by examples.** That covers the command line and its defaults, the
+  spread of the thresholds, the shape of the weather, the choice among equally wide squares, the
+  exit codes on a full disk, and speed with 100 KB poems and with 10,000 requests.
 
-Generated requests files, with any line endings and with or without a byte order mark, have to give
-back each request as it was spelled, or be refused at the line where CR alone joins two. The words
-of each reason for a stop are tried on the patch's cores, for generated seeds, allowances and
-temperatures.
+## Finding your way in the code
+`stet prove` checks the claims, and `stet test --scripts` runs the tests. SPEC.md is the owner's
+brief, and NOTES.md has the rules that must always hold and the finer points that this page omits.
 
-Other tests cover how the cores' grades are spread; the weather between dawn and the peak, and back;
-parsing the command line, and exiting with 2 for a bad one or a repeated option; the exit codes on a
-full disk; the escapes in a request's text and in what a read shows; making the poem safe to print;
-when an untended poem spoils on a hotter day, and how that's printed; that the allowance changes
-nothing else on such a day; the stray cores that an untended write flips; and speed, with poems of
-up to 100 KB, and with 10,000 requests.
-No day reaches a closing sweep with less than the allowance, so its wording is tested apart from the
-command.
-No rule relies on a check at run time.
+| In src/ | What it does |
+|-|-|
+| plane, loom, memory, weather | They simulate the cores, their weaving, bytes in them, and the attic. |
+| shmoo, tuning, controller | They sweep the patch, find the plot's middle, and decide whether to drive. |
+| margin | It defines a margin, and proves what a plot says about one. |
+| requests, queue, flips | They parse requests, carry them out, and count the cores that a write flips. |
+| tended, untended, day | They run each kind of day, and say how a day can end. |
+| main, printer, report | They read the command line, print the day, and choose its words. |
+
+A module's tests are beside it. src/transcripts/ has whole days as they're printed, and
+src/against_plain_day.tests compares the command with the plain version in src/plain_day.tests. That
+version and the spec functions repeat some of the code on purpose, so that one slip can't change both.
